@@ -1,0 +1,14 @@
+# Notes
+
+## Open questions about the spec
+- **One map, or one for users and one for groups?** The kernel has a `uid_map` and a `gid_map`, but SPEC.md speaks of one host range and one map. So owners and groups are pooled, and the same map serves as both. Two maps could waste fewer IDs.
+- **Should ID 0 always be mapped?** Most containers need a root, but SPEC.md asks for the least waste. So 0 is treated like any other ID, and layers in which root owns nothing get a map without it.
+
+## Rules that must always hold
+1. Every owner and group in my layers falls inside exactly one extent.
+2. The extents are sorted, never overlap, and are no more numerous than my limit.
+3. No map within my limit wastes fewer IDs, and the waste that I'm told is the real waste.
+4. The map uses only host IDs from my range, and never gives one host ID to two container IDs.
+5. I'm refused for lack of room only if no map would fit, and then I'm told exactly how many IDs are needed.
+6. If part of a layer can't be read, the call fails. I never get a map that silently leaves it out.
+7. A scan changes nothing, and never follows a link out of a layer.
