@@ -1,0 +1,76 @@
+const subordinate = HostRange { start: 100_000, count: 65_536 }
+const every_host_id = HostRange { start: 0, count: 0xffff_ffff }
+
+fn set_of(ids: [Id]) -> Set<Id> { Set.of(ids) }
+
+fn lines(map: IdMap) -> List<Text> {
+  map.extents.map(extent => "{extent.container_start} {extent.host_start} {extent.count}")
+}
+
+test "extents take consecutive host IDs, and merged gaps count as waste" {
+  map = fit_ids(set_of([65534, 0, 1, 5, 1000, 1001]), subordinate, 3)
+  expect lines(map) == ["0 100000 6", "1000 100006 2", "65534 100008 1"]
+  expect map.wasted == 3
+}
+
+test "no IDs give an empty map, even with no host IDs" {
+  expect fit_ids(set_of([]), HostRange { start: 7, count: 0 }, 1)
+    == IdMap { extents: [], wasted: 0 }
+}
+
+test "a range of exactly the needed size is enough, and one less isn't" {
+  ids = set_of([0, 9, 500])
+  expect fit_ids(ids, HostRange { start: 1, count: 11 }, 2).wasted == 8
+  expect fit_ids(ids, HostRange { start: 1, count: 10 }, 2) fails HostRangeTooSmall {
+    needed: 11,
+    available: 10,
+  }
+}
+
+expect "{HostRangeTooSmall { needed: 11, available: 10 }}"
+  == "too few host IDs: 11 needed, 10 available"
+
+test "one extent can hold every ID" {
+  ends = set_of([0, 0xffff_fffe])
+  map = fit_ids(ends, every_host_id, 1)
+  expect lines(map) == ["0 0 4294967295"] and map.wasted == 0xffff_fffd
+  expect fit_ids(ends, subordinate, 1) fails HostRangeTooSmall { needed: 0xffff_ffff, .. }
+}
+
+test "the highest host ID can be used" {
+  map = fit_ids(set_of([3, 8]), HostRange { start: 0xffff_fffd, count: 2 }, 2)
+  expect lines(map) == ["3 4294967293 1", "8 4294967294 1"]
+}
+
+// Bit n of a mask stands for ID n.
+const mask_bits = 8
+
+fn ids_in(mask: Int) -> List<Id> {
+  var ids = List<Id>()
+  for id in 0..mask_bits {
+    if (mask >> id) & 1 == 1 { ids.push(Id(id)) }
+  }
+
+  ids
+}
+
+// Knows nothing of gaps: it tries every set of IDs that a map could hold.
+fn least_waste(used: Int, limit: Int) -> Int {
+  var least = mask_bits
+  for mapped in 0..1 << mask_bits {
+    run_starts = mapped & ~(mapped << 1)
+    if mapped & used == used and ids_in(run_starts).size <= limit {
+      least = min(least, ids_in(mapped & ~used).size)
+    }
+  }
+
+  least
+}
+
+test "the waste is what a search of every map finds, for every set of small IDs" {
+  for used in 0..1 << mask_bits {
+    for limit in 1..=4 {
+      expect fit_ids(set_of(ids_in(used)), subordinate, limit).wasted == least_waste(used, limit)
+    }
+  }
+}
