@@ -1,5 +1,7 @@
 // Fits a short ID map over the owners and groups that a container image's layers use.
 
+import io
+import ./layers
 import ./spans
 
 pub type Id = spans.Id
@@ -24,6 +26,13 @@ pub data HostRangeTooSmall { needed: u32, available: u32 }
 
 HostRangeTooSmall is Shown {
   fn text(self) -> Text { "too few host IDs: {@needed} needed, {@available} available" }
+}
+
+// Scans the layer folders, and fits one map over all their owners and groups, as `fit_ids` does.
+// Fails if any part of a layer can't be examined.
+export fn fit_layers(folders: [Text], host: HostRange, max_extents: Limit) waits -> IdMap
+    fails io.Error | HostRangeTooSmall {
+  fit_ids(layers.used_ids(folders), host, max_extents)
 }
 
 // Returns the map of at most `max_extents` extents that covers `ids` and wastes the fewest host

@@ -1,3 +1,6 @@
+import file_details
+import system { FakeDisk }
+
 const subordinate = HostRange { start: 100_000, count: 65_536 }
 const every_host_id = HostRange { start: 0, count: 0xffff_ffff }
 
@@ -40,6 +43,22 @@ test "one extent can hold every ID" {
 test "the highest host ID can be used" {
   map = fit_ids(set_of([3, 8]), HostRange { start: 0xffff_fffd, count: 2 }, 2)
   expect lines(map) == ["3 4294967293 1", "8 4294967294 1"]
+}
+
+test "layers are scanned and fitted" with Fs, Disk, FileInfo, FileControl = FakeDisk.new() {
+  io.make_folders("base/www")
+  io.make_folders("app/home")
+  file_details.chown("base/www", 33, 4)
+  file_details.chown("app/home", 1000, 1000)
+
+  map = fit_layers(["base", "app"], subordinate, 3)
+  expect lines(map) == ["0 100000 5", "33 100005 1", "1000 100006 1"] and map.wasted == 3
+  expect fit_layers(
+    ["base", "app"],
+    HostRange { start: 1, count: 1000 },
+    1,
+  ) fails HostRangeTooSmall { needed: 1001, available: 1000 }
+  expect fit_layers(["base", "gone"], subordinate, 3) fails io.Error { reason: :missing, .. }
 }
 
 // Bit n of a mask stands for ID n.
