@@ -1,0 +1,43 @@
+use std::fs;
+use std::os::unix::fs::{lchown, MetadataExt};
+use std::path::{Path, PathBuf};
+
+/// A layer folder that's removed when its test ends.
+pub struct Layer(pub PathBuf);
+
+impl Layer {
+    pub fn new(name: &str) -> Layer {
+        let unique = format!("{name}-{}", std::process::id());
+        let path = Path::new(env!("CARGO_TARGET_TMPDIR")).join(unique);
+        fs::create_dir(&path).unwrap();
+        // The folder above could pass its own group on.
+        let user = path.metadata().unwrap().uid();
+        if user == 0 {
+            lchown(&path, None, Some(0)).unwrap();
+        }
+        Layer(path)
+    }
+
+    pub fn path(&self) -> String {
+        self.0.to_str().unwrap().to_owned()
+    }
+
+    /// Adds an empty file, and any missing folders above it.
+    pub fn add(&self, name: impl AsRef<Path>) -> PathBuf {
+        let path = self.0.join(name);
+        fs::create_dir_all(path.parent().unwrap()).unwrap();
+        fs::write(&path, "").unwrap();
+        path
+    }
+
+    /// Adds a file that's given away, which only root can do.
+    pub fn add_owned(&self, name: impl AsRef<Path>, user: u32, group: u32) {
+        lchown(self.add(name), Some(user), Some(group)).unwrap();
+    }
+}
+
+impl Drop for Layer {
+    fn drop(&mut self) {
+        fs::remove_dir_all(&self.0).unwrap();
+    }
+}
