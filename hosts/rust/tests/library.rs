@@ -1,0 +1,151 @@
+//! Calls the library from Rust, for what a fake disk can't show.
+
+mod common;
+
+use common::Layer;
+use std::collections::BTreeSet;
+use std::ffi::OsStr;
+use std::fs;
+use std::future::Future;
+use std::os::unix::ffi::OsStrExt;
+use std::os::unix::fs::{lchown, symlink};
+use std::process::Command;
+use std::task::{Context, Waker};
+use std::thread;
+
+use stet_extentmap::stet::{block_on, Error, ErrorKind};
+use stet_extentmap::{fit_ids, fit_layers, FitLayersFailure, HostRange, IdMap, SystemFsError};
+
+const EVERY_ID: HostRange = HostRange {
+    start: 0,
+    count: u32::MAX,
+};
+
+fn mapped_ids(map: &IdMap) -> Vec<u32> {
+    map.extents
+        .iter()
+        .flat_map(|e| e.container_start..e.container_start + e.count)
+        .collect()
+}
+
+/// With this many extents no gap is merged, so the map holds just the IDs that were found.
+fn found_ids(layer: &str) -> Vec<u32> {
+    mapped_ids(&block_on(fit_layers(&[layer.into()], &EVERY_ID, 1_000_000)).unwrap())
+}
+
+#[test]
+fn arguments_that_the_kernel_would_refuse_are_rejected() {
+    let past_the_end = HostRange {
+        start: 1,
+        ..EVERY_ID
+    };
+    for (id, host, limit) in [
+        (u32::MAX, &EVERY_ID, 1),
+        (0, &past_the_end, 1),
+        (0, &EVERY_ID, 0),
+    ] {
+        match fit_ids(&BTreeSet::from([id]), host, limit) {
+            Err(Error::Call(error)) => assert_eq!(error.kind, ErrorKind::InvalidArgument),
+            other => panic!("{other:?}"),
+        }
+    }
+}
+
+#[test]
+fn a_failure_has_its_path_and_reason() {
+    let layer = Layer::new("failure");
+    let file = layer.add("file").to_str().unwrap().to_owned();
+    match block_on(fit_layers(&[layer.path(), file.clone()], &EVERY_ID, 1)) {
+        Err(Error::Failed(FitLayersFailure::IoError(error))) => {
+            assert_eq!((error.path, error.reason), (file, SystemFsError::NotFolder))
+        }
+        other => panic!("{other:?}"),
+    }
+}
+
+#[test]
+#[ignore = "needs root"]
+fn links_pipes_and_odd_names_count_as_themselves() {
+    let (layer, outside) = (Layer::new("odd"), Layer::new("outside"));
+    outside.add_owned("secret", 666, 666);
+    symlink(&outside.0, layer.0.join("link")).unwrap();
+    lchown(layer.0.join("link"), Some(10), Some(20)).unwrap();
+    let pipe = layer.0.join("pipe");
+    assert!(Command::new("mkfifo")
+        .arg(&pipe)
+        .status()
+        .unwrap()
+        .success());
+    lchown(&pipe, Some(30), Some(40)).unwrap();
+    layer.add_owned(OsStr::from_bytes(b"\xff\n/\xfe"), 50, u32::MAX - 1);
+
+    assert_eq!(
+        found_ids(&layer.path()),
+        [0, 10, 20, 30, 40, 50, u32::MAX - 1]
+    );
+    assert_eq!(found_ids(&format!("{}/link", layer.path())), [0, 666]);
+}
+
+#[test]
+#[ignore = "needs root"]
+fn a_tree_may_be_deeper_than_the_longest_path() {
+    let layer = Layer::new("deep");
+    layer.add_owned("inner/file", 7, 8);
+    let (inner, outer) = (layer.0.join("inner"), layer.0.join("outer"));
+    for _ in 0..300 {
+        fs::create_dir(&outer).unwrap();
+        fs::rename(&inner, outer.join("a-rather-long-folder-name")).unwrap();
+        fs::rename(&outer, &inner).unwrap();
+    }
+    assert_eq!(found_ids(&layer.path()), [0, 7, 8]);
+}
+
+#[test]
+#[ignore = "needs root"]
+fn scans_at_the_same_time_each_find_their_own_ids() {
+    thread::scope(|scope| {
+        for first in [10_000, 20_000, 30_000, 40_000] {
+            scope.spawn(move || {
+                let layer = Layer::new(&format!("thread{first}"));
+                let ids: Vec<u32> = (first..first + 6000).step_by(3).collect();
+                for &id in &ids {
+                    layer.add_owned(format!("{}/{id}", id % 50), id, 0);
+                }
+                assert_eq!(found_ids(&layer.path())[1..], ids);
+            });
+        }
+    });
+}
+
+#[test]
+fn a_long_scan_gives_way_and_can_be_dropped() {
+    let layer = Layer::new("long");
+    for name in 0..1000 {
+        layer.add(name.to_string());
+    }
+    let before = found_ids(&layer.path());
+
+    let layers = vec![layer.path(); 200];
+    let mut scan = Box::pin(fit_layers(&layers, &EVERY_ID, 1));
+    let mut context = Context::from_waker(Waker::noop());
+    assert!(scan.as_mut().poll(&mut context).is_pending());
+    drop(scan);
+
+    assert_eq!(found_ids(&layer.path()), before);
+}
+
+#[test]
+fn a_million_ids_fit_the_kernels_340_extents() {
+    // The gaps are 0, 1, ... 3999 over and over, so each width comes 250 times.
+    let gaps = (0..1_000_000u32).map(|at| at % 4000);
+    let mut ids = BTreeSet::from([0]);
+    let mut last = 0;
+    for gap in gaps.clone() {
+        last += gap + 1;
+        ids.insert(last);
+    }
+
+    let map = fit_ids(&ids, &EVERY_ID, 340).unwrap();
+    assert_eq!(map.extents.len(), 340);
+    assert_eq!(map.wasted, gaps.sum::<u32>() - 250 * 3999 - 89 * 3998);
+}
