@@ -1,5 +1,7 @@
 // Fits a short ID map over the owners and groups that a container image's layers use.
 
+must be proved
+
 import io
 import ./layers
 import ./spans

@@ -15,8 +15,38 @@ pub data Span { first: Id, last: Id } where first <= last
 
 pub fn Span.size(self) -> Int { Int(@last) - Int(@first) + 1 }
 
+pub spec fn is_covered(id: Int, spans: [Span]) -> Bool {
+  any span in spans { span.first <= id <= span.last }
+}
+
+pub spec fn total_size(spans: [Span]) -> Int { spans.sum(span => span.last - span.first + 1) }
+
+pub spec fn are_ascending(spans: [Span]) -> Bool {
+  every later in 0..spans.size {
+    every earlier in 0..later { spans[earlier].last < spans[later].first }
+  }
+}
+
+// Any spans within the limit that cover the IDs. They needn't be sorted, or even apart.
+pub spec fn is_cover(spans: [Span], ids: Set<Id>, limit: Int) -> Bool {
+  spans.size <= limit and every id in ids { is_covered(id, spans) }
+}
+
+spec fn is_increasing(sorted: [Id]) -> Bool {
+  every later in 0..sorted.size {
+    every earlier in 0..later { sorted[earlier] < sorted[later] }
+  }
+}
+
+spec fn are_gaps_of(gaps: [u32], sorted: [Id]) -> Bool {
+  gaps.size == sorted.size - 1
+    and every at in 0..gaps.size { gaps[at] == sorted[at + 1] - sorted[at] - 1 }
+}
+
 // Returns the spans in ascending order. Of gaps that are equally wide, the lowest stay open.
 pub fn cover(ids: Set<Id>, limit: Limit) -> List<Span> {
+  claim is_cover(result, ids, limit) and are_ascending(result)
+
   var sorted = ids.keys()
   sorted.sort()
   if sorted.is_empty() { return [] }
@@ -31,14 +61,23 @@ pub fn cover(ids: Set<Id>, limit: Limit) -> List<Span> {
 }
 
 fn gaps_between(sorted: [Id]) -> List<u32> {
+  proved require sorted.size > 0 and is_increasing(sorted)
+  claim are_gaps_of(result, sorted)
+
   List.filled_by(sorted.size - 1, at => sorted[at + 1] - sorted[at] - 1)
 }
 
 // Returns the smallest width that at most `max_open` gaps exceed. It's a binary search over the
 // widths, so it makes 32 passes and needs no sorted copy of the gaps.
 fn widest_merged(gaps: [u32], max_open: Size) -> Int {
+  claim result >= 0 and gaps.count(gap => gap > result) <= max_open
+  claim result == 0 or gaps.count(gap => gap >= result) > max_open
+
   var low = 0, high = Int(u32.max_value())
   while low < high {
+    invariant 0 <= low <= high and gaps.count(gap => gap > high) <= max_open
+    invariant low == 0 or gaps.count(gap => gap >= low) > max_open
+
     middle = (low + high) / 2
     if gaps.count(gap => gap > middle) <= max_open { high = middle } else { low = middle + 1 }
   }
@@ -48,8 +87,19 @@ fn widest_merged(gaps: [u32], max_open: Size) -> Int {
 
 // Ends a span at each gap that's wider than `width`, and at the first `open_ties` that equal it.
 fn split(sorted: [Id], gaps: [u32], width: Int, open_ties: Int) -> List<Span> {
+  proved require is_increasing(sorted) and are_gaps_of(gaps, sorted)
+  proved require 0 <= open_ties <= gaps.count(gap => gap == width)
+  claim result.size == 1 + gaps.count(gap => gap > width) + open_ties
+  claim are_ascending(result) and every id in sorted { is_covered(id, result) }
+
   var spans = List<Span>(), first = sorted[0], ties_left = open_ties
   for at, gap in gaps {
+    invariant ties_left == max(0, open_ties - gaps[..at].count(done => done == width))
+    invariant spans.size == gaps[..at].count(done => done > width) + open_ties - ties_left
+    invariant first <= sorted[at] and are_ascending(spans)
+    invariant every span in spans { span.last < first }
+    invariant every id in sorted { id >= first or is_covered(id, spans) }
+
     is_open_tie = gap == width and ties_left > 0
     if is_open_tie { ties_left -= 1 }
     if gap > width or is_open_tie {
