@@ -4,6 +4,8 @@
 // A gap is either merged, which wastes its IDs, or left open, which starts another span. So n spans
 // allow n - 1 open gaps, and those should be the widest.
 
+part proofs/smallest
+
 // A user or group ID. The kernel reserves the largest u32 to mean "no ID", and refuses to map it.
 pub type Id = u32 where it < 0xffff_ffff
 
@@ -46,6 +48,9 @@ spec fn are_gaps_of(gaps: [u32], sorted: [Id]) -> Bool {
 // Returns the spans in ascending order. Of gaps that are equally wide, the lowest stay open.
 pub fn cover(ids: Set<Id>, limit: Limit) -> List<Span> {
   claim is_cover(result, ids, limit) and are_ascending(result)
+  claim every rival: List<Span> {
+    if is_cover(rival, ids, limit) { total_size(result) <= total_size(rival) }
+  }
 
   var sorted = ids.keys()
   sorted.sort()
@@ -57,7 +62,18 @@ pub fn cover(ids: Set<Id>, limit: Limit) -> List<Span> {
   // Spans that the wider gaps leave over go to gaps of exactly that width, unless that saves
   // nothing.
   open_ties = if width == 0 { 0 } else { limit - 1 - gaps.count(gap => gap > width) }
-  split(sorted, gaps, width, open_ties)
+  spans = split(sorted, gaps, width, open_ties)
+
+  // Either spans cost nothing, or a rival can't save on their price by having fewer than we do.
+  prove width == 0 or spans.size == limit
+  prove every rival: List<Span> {
+    if is_cover(rival, ids, limit) { total_size(spans) <= total_size(rival) }
+  } by {
+    no_cover_costs_less(sorted, width, rival)
+    prove rival.size * width <= spans.size * width
+  }
+
+  spans
 }
 
 fn gaps_between(sorted: [Id]) -> List<u32> {
@@ -88,9 +104,10 @@ fn widest_merged(gaps: [u32], max_open: Size) -> Int {
 // Ends a span at each gap that's wider than `width`, and at the first `open_ties` that equal it.
 fn split(sorted: [Id], gaps: [u32], width: Int, open_ties: Int) -> List<Span> {
   proved require is_increasing(sorted) and are_gaps_of(gaps, sorted)
-  proved require 0 <= open_ties <= gaps.count(gap => gap == width)
+  proved require width >= 0 and 0 <= open_ties <= gaps.count(gap => gap == width)
   claim result.size == 1 + gaps.count(gap => gap > width) + open_ties
   claim are_ascending(result) and every id in sorted { is_covered(id, result) }
+  claim total_size(result) + result.size * width == least_cost(sorted, width, sorted.size)
 
   var spans = List<Span>(), first = sorted[0], ties_left = open_ties
   for at, gap in gaps {
@@ -99,6 +116,8 @@ fn split(sorted: [Id], gaps: [u32], width: Int, open_ties: Int) -> List<Span> {
     invariant first <= sorted[at] and are_ascending(spans)
     invariant every span in spans { span.last < first }
     invariant every id in sorted { id >= first or is_covered(id, spans) }
+    invariant total_size(spans) + (sorted[at] - first + 1) + (spans.size + 1) * width
+      == least_cost(sorted, width, at + 1)
 
     is_open_tie = gap == width and ties_left > 0
     if is_open_tie { ties_left -= 1 }
