@@ -4,7 +4,7 @@ must be proved
 
 import io
 import ./layers
-import ./spans
+import ./spans { Span }
 
 pub type Id = spans.Id
 pub type Limit = spans.Limit
@@ -30,10 +30,69 @@ HostRangeTooSmall is Shown {
   fn text(self) -> Text { "too few host IDs: {@needed} needed, {@available} available" }
 }
 
+spec fn is_inside(id: Int, extent: Extent) -> Bool {
+  extent.container_start <= id < extent.container_start + extent.count
+}
+
+spec fn mapped_count(extents: [Extent]) -> Int { extents.sum(extent => extent.count) }
+
+spec fn are_sorted_and_apart(extents: [Extent]) -> Bool {
+  every later in 0..extents.size {
+    every earlier in 0..later {
+      extents[earlier].container_start + extents[earlier].count <= extents[later].container_start
+        and extents[earlier].host_start + extents[earlier].count <= extents[later].host_start
+    }
+  }
+}
+
+// The kernel refuses an extent that's empty, or that reaches the reserved ID.
+spec fn is_allowed(extent: Extent, host: HostRange) -> Bool {
+  extent.count > 0
+    and extent.container_start + extent.count <= 0xffff_ffff
+    and host.start <= extent.host_start
+    and extent.host_start + extent.count <= host.start + host.count
+}
+
+// Some map within the limit covers the IDs with `count` host IDs, and none does with fewer.
+spec fn is_fewest_needed(count: Int, ids: Set<Id>, limit: Int) -> Bool {
+  (any map: List<Span> {
+    spans.is_cover(map, ids, limit) and spans.total_size(map) == count
+  })
+    and every map: List<Span> {
+      if spans.is_cover(map, ids, limit) { count <= spans.total_size(map) }
+    }
+}
+
+spec fn is_best_map(map: IdMap, ids: Set<Id>, host: HostRange, limit: Int) -> Bool {
+  (every id in ids { map.extents.count(extent => is_inside(id, extent)) == 1 })
+    and are_sorted_and_apart(map.extents)
+    and map.extents.size <= limit
+    and (every extent in map.extents { is_allowed(extent, host) })
+    and is_fewest_needed(mapped_count(map.extents), ids, limit)
+    and map.wasted == mapped_count(map.extents) - ids.size
+}
+
 // Scans the layer folders, and fits one map over all their owners and groups, as `fit_ids` does.
 // Fails if any part of a layer can't be examined.
 export fn fit_layers(folders: [Text], host: HostRange, max_extents: Limit) waits -> IdMap
     fails io.Error | HostRangeTooSmall {
+  claim if succeeds {
+    any layers.used_ids(scanned) returned ids {
+      scanned == folders and is_best_map(result, ids, host, max_extents)
+    }
+  }
+
+  claim if fails HostRangeTooSmall { needed, available } {
+    any layers.used_ids(scanned) returned ids {
+      scanned == folders
+        and is_fewest_needed(needed, ids, max_extents)
+        and needed > host.count
+        and available == host.count
+    }
+  }
+
+  claim never uses files except [files.read]
+
   fit_ids(layers.used_ids(folders), host, max_extents)
 }
 
@@ -41,6 +100,11 @@ export fn fit_layers(folders: [Text], host: HostRange, max_extents: Limit) waits
 // IDs.
 export fn fit_ids(ids: Set<Id>, host: HostRange, max_extents: Limit) -> IdMap
     fails HostRangeTooSmall {
+  claim if succeeds { is_best_map(result, ids, host, max_extents) }
+  claim if fails HostRangeTooSmall { needed, available } {
+    is_fewest_needed(needed, ids, max_extents) and needed > host.count and available == host.count
+  }
+
   cover = spans.cover(ids, max_extents)
   needed = cover.sum(span => span.size())
   if needed > host.count {
@@ -51,9 +115,30 @@ export fn fit_ids(ids: Set<Id>, host: HostRange, max_extents: Limit) -> IdMap
 }
 
 // Gives the spans consecutive blocks of host IDs.
-fn place(cover: [spans.Span], host_start: Id) -> List<Extent> {
+fn place(cover: [Span], host_start: Id) -> List<Extent> {
+  proved require spans.are_ascending(cover)
+  claim result.size == cover.size and mapped_count(result) == spans.total_size(cover)
+  claim every at, extent in result {
+    extent.container_start == cover[at].first
+      and extent.count == cover[at].size()
+      and host_start <= extent.host_start
+      and extent.host_start + extent.count <= host_start + spans.total_size(cover)
+  }
+
+  claim are_sorted_and_apart(result)
+
   var extents = List<Extent>(), next = Int(host_start)
-  for span in cover {
+  for at, span in cover {
+    invariant extents.size == at and are_sorted_and_apart(extents)
+    invariant next == host_start + mapped_count(extents)
+    invariant mapped_count(extents) == spans.total_size(cover[..at])
+    invariant every done, extent in extents {
+      extent.container_start == cover[done].first
+        and extent.count == cover[done].size()
+        and host_start <= extent.host_start
+        and extent.host_start + extent.count <= next
+    }
+
     extents.push(Extent {
       container_start: span.first,
       host_start: Id(next),
