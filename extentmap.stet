@@ -1,6 +1,7 @@
 // Fits a short ID map over the owners and groups that a container image's layers use.
 
 must be proved
+must only panic explicitly
 
 import io
 import ./layers
@@ -105,6 +106,9 @@ export fn fit_ids(ids: Set<Id>, host: HostRange, max_extents: Limit) -> IdMap
     is_fewest_needed(needed, ids, max_extents) and needed > host.count and available == host.count
   }
 
+  claim never panics
+  claim terminates
+
   cover = spans.cover(ids, max_extents)
   needed = cover.sum(span => span.size())
   if needed > host.count {
@@ -116,7 +120,7 @@ export fn fit_ids(ids: Set<Id>, host: HostRange, max_extents: Limit) -> IdMap
 
 // Gives the spans consecutive blocks of host IDs.
 fn place(cover: [Span], host_start: Id) -> List<Extent> {
-  proved require spans.are_ascending(cover)
+  proved require spans.are_ascending(cover) and host_start + spans.total_size(cover) <= 0xffff_ffff
   claim result.size == cover.size and mapped_count(result) == spans.total_size(cover)
   claim every at, extent in result {
     extent.container_start == cover[at].first
@@ -139,6 +143,7 @@ fn place(cover: [Span], host_start: Id) -> List<Extent> {
         and extent.host_start + extent.count <= next
     }
 
+    prove spans.total_size(cover[..at]) + span.size() <= spans.total_size(cover)
     extents.push(Extent {
       container_start: span.first,
       host_start: Id(next),

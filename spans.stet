@@ -48,6 +48,7 @@ spec fn are_gaps_of(gaps: [u32], sorted: [Id]) -> Bool {
 // Returns the spans in ascending order. Of gaps that are equally wide, the lowest stay open.
 pub fn cover(ids: Set<Id>, limit: Limit) -> List<Span> {
   claim is_cover(result, ids, limit) and are_ascending(result)
+  claim ids.size <= total_size(result) <= 0xffff_ffff
   claim every rival: List<Span> {
     if is_cover(rival, ids, limit) { total_size(result) <= total_size(rival) }
   }
@@ -107,6 +108,7 @@ fn split(sorted: [Id], gaps: [u32], width: Int, open_ties: Int) -> List<Span> {
   proved require width >= 0 and 0 <= open_ties <= gaps.count(gap => gap == width)
   claim result.size == 1 + gaps.count(gap => gap > width) + open_ties
   claim are_ascending(result) and every id in sorted { is_covered(id, result) }
+  claim sorted.size <= total_size(result) <= 0xffff_ffff
   claim total_size(result) + result.size * width == least_cost(sorted, width, sorted.size)
 
   var spans = List<Span>(), first = sorted[0], ties_left = open_ties
@@ -116,6 +118,7 @@ fn split(sorted: [Id], gaps: [u32], width: Int, open_ties: Int) -> List<Span> {
     invariant first <= sorted[at] and are_ascending(spans)
     invariant every span in spans { span.last < first }
     invariant every id in sorted { id >= first or is_covered(id, spans) }
+    invariant at - (sorted[at] - first) <= total_size(spans) <= first
     invariant total_size(spans) + (sorted[at] - first + 1) + (spans.size + 1) * width
       == least_cost(sorted, width, at + 1)
 
