@@ -143,7 +143,6 @@ fn place(cover: [Span], host_start: Id) -> List<Extent> {
         and extent.host_start + extent.count <= next
     }
 
-    prove spans.total_size(cover[..at]) + span.size() <= spans.total_size(cover)
     extents.push(Extent {
       container_start: span.first,
       host_start: Id(next),

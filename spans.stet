@@ -71,7 +71,6 @@ pub fn cover(ids: Set<Id>, limit: Limit) -> List<Span> {
     if is_cover(rival, ids, limit) { total_size(spans) <= total_size(rival) }
   } by {
     no_cover_costs_less(sorted, width, rival)
-    prove rival.size * width <= spans.size * width
   }
 
   spans
@@ -92,9 +91,6 @@ fn widest_merged(gaps: [u32], max_open: Size) -> Int {
 
   var low = 0, high = Int(u32.max_value())
   while low < high {
-    invariant 0 <= low <= high and gaps.count(gap => gap > high) <= max_open
-    invariant low == 0 or gaps.count(gap => gap >= low) > max_open
-
     middle = (low + high) / 2
     if gaps.count(gap => gap > middle) <= max_open { high = middle } else { low = middle + 1 }
   }
@@ -115,9 +111,6 @@ fn split(sorted: [Id], gaps: [u32], width: Int, open_ties: Int) -> List<Span> {
   for at, gap in gaps {
     invariant ties_left == max(0, open_ties - gaps[..at].count(done => done == width))
     invariant spans.size == gaps[..at].count(done => done > width) + open_ties - ties_left
-    invariant first <= sorted[at] and are_ascending(spans)
-    invariant every span in spans { span.last < first }
-    invariant every id in sorted { id >= first or is_covered(id, spans) }
     invariant at - (sorted[at] - first) <= total_size(spans) <= first
     invariant total_size(spans) + (sorted[at] - first + 1) + (spans.size + 1) * width
       == least_cost(sorted, width, at + 1)

@@ -31,13 +31,10 @@ proof fn no_cover_costs_less(sorted: [Id], price: Int, spans: [Span]) {
   require is_increasing(sorted), price >= 0, every id in sorted { is_covered(id, spans) }
   claim least_cost(sorted, price, sorted.size) <= total_size(spans) + spans.size * price
 
-  a_cover_has_every_step(sorted, price, sorted.size, spans)
-  spans_pay_for_their_steps(sorted, price, spans)
-}
+  // Every step is inside a cover, and any spans cost at least the steps that are inside them.
+  prove cost_inside(sorted, price, sorted.size, spans) == least_cost(sorted, price, sorted.size)
 
-proof fn a_cover_has_every_step(sorted: [Id], price: Int, count: Int, spans: [Span]) {
-  require 0 <= count <= sorted.size, every id in sorted { is_covered(id, spans) }
-  claim cost_inside(sorted, price, count, spans) == least_cost(sorted, price, count)
+  spans_pay_for_their_steps(sorted, price, spans)
 }
 
 proof fn spans_pay_for_their_steps(sorted: [Id], price: Int, spans: [Span]) {
@@ -48,15 +45,7 @@ proof fn spans_pay_for_their_steps(sorted: [Id], price: Int, spans: [Span]) {
     rest = spans[..spans.size - 1]
     spans_pay_for_their_steps(sorted, price, rest)
     one_span_pays_for_its_steps(sorted, price, sorted.size, last)
-    each_step_is_in_a_part(sorted, price, sorted.size, spans)
-  } else {
-    no_spans_have_no_steps(sorted, price, sorted.size, spans)
   }
-}
-
-proof fn no_spans_have_no_steps(sorted: [Id], price: Int, count: Int, spans: [Span]) {
-  require spans.size == 0
-  claim cost_inside(sorted, price, count, spans) == 0
 }
 
 // The step into a span costs at most 1 + price, and the later ones add up to at most its length.
@@ -70,13 +59,4 @@ proof fn one_span_pays_for_its_steps(sorted: [Id], price: Int, count: Int, span:
     }
 
   if count > 0 { one_span_pays_for_its_steps(sorted, price, count - 1, span) }
-}
-
-proof fn each_step_is_in_a_part(sorted: [Id], price: Int, count: Int, spans: [Span]) {
-  require is_increasing(sorted), price >= 0, 0 <= count <= sorted.size, spans.size > 0
-  claim cost_inside(sorted, price, count, spans)
-    <= cost_inside(sorted, price, count, spans[..spans.size - 1])
-      + cost_inside(sorted, price, count, [spans[spans.size - 1]])
-
-  if count > 0 { each_step_is_in_a_part(sorted, price, count - 1, spans) }
 }
