@@ -3,6 +3,7 @@
 ## Open questions about the spec
 - **One map, or one for users and one for groups?** The kernel has a `uid_map` and a `gid_map`, but SPEC.md speaks of one host range and one map. So owners and groups are pooled, and the same map serves as both. Two maps could waste fewer IDs.
 - **Should ID 0 always be mapped?** Most containers need a root, but SPEC.md asks for the least waste. So 0 is treated like any other ID, and layers in which root owns nothing get a map without it.
+- **Should the map's length as text be limited too?** Linux also wants a map's text to be shorter than a page, usually 4,096 bytes, which a few hundred entries can exceed. SPEC.md limits only the entries, so a caller who meets that has to pass a lower limit.
 
 ## Rules that must always hold
 1. Every owner and group in my layers falls inside exactly one extent.
@@ -12,3 +13,12 @@
 5. I'm refused for lack of room only if no map would fit, and then I'm told exactly how many IDs are needed.
 6. If part of a layer can't be read, the call fails. I never get a map that silently leaves it out.
 7. A scan changes nothing, and never follows a link out of a layer.
+
+## Other rules
+- The extents take consecutive host IDs from the start of the range, in the order of their container IDs.
+- Of equally wide gaps, the highest are merged first.
+- Everything in a layer counts: its own folder, subfolders, links, pipes, devices, whiteouts, mounted disks, and files that a later layer hides. IDs inside ACLs or other extended attributes don't.
+- A layer's own path may be a link, and has to be UTF-8. The names inside it may be any bytes.
+- No layers, or no IDs, give an empty map. The demo asks for at least one layer.
+- Layers have to stay unchanged during a scan. A listed file that has gone fails the call, but a folder that's moved or a file that's added meanwhile can go unnoticed.
+- The demo prints the map on standard output and the waste on standard error. It exits with 2 for arguments that it can't parse, and with 1 for any other failure.

@@ -1,3 +1,57 @@
 # extentmap
 
-A library for Rust programs that fits a short ID map over the owners and groups in a container image's layers.
+A library for Rust programs that run containers without root. It scans image layer folders for the owners and groups that their files have, and fits a short ID map that covers them all. If there are more runs of IDs than the map may have entries, it merges across the smallest gaps, which wastes the fewest host IDs.
+
+## Use it
+Build the crate, and add `stet_extentmap = { path = "dist/rust" }` to your dependencies:
+
+    stet release extentmap.stet --lib rust -o dist/rust
+
+```rust
+use stet_extentmap::{fit_layers, stet, HostRange};
+
+fn main() -> Result<(), stet::BoxError> {
+    let layers: Vec<String> = std::env::args().skip(1).collect();
+    let host = HostRange { start: 100_000, count: 65_536 };
+
+    // In async code, await it on any executor instead.
+    let map = stet::block_on(fit_layers(&layers, &host, 340))?;
+    for extent in &map.extents {
+        println!("{} {} {}", extent.container_start, extent.host_start, extent.count);
+    }
+    println!("{} wasted", map.wasted);
+    Ok(())
+}
+```
+
+- `fit_layers(folders, host, max_extents)` scans and fits. Owners and groups share one map, which serves as both `uid_map` and `gid_map`. The scan runs on the thread that polls it, and gives way to other futures between files. Dropping the future stops it.
+- `fit_ids(ids, host, max_extents)` fits a set of IDs that you already have.
+
+Both fail with `HostRangeTooSmall { needed, available }` if no map fits. `fit_layers` also fails with an `IoError` that names the path, if part of a layer can't be examined.
+
+Scan from outside the container's user namespace, since inside one the kernel reports each unmapped owner as 65534.
+
+## The demo
+hosts/rust is a small command that prints the map as `uid_map` lines. Its arguments are the host range, the limit on extents and the layers. Build the crate first, and then try it on any folder that you can read:
+
+    cargo run --quiet --manifest-path hosts/rust/Cargo.toml -- 100000:65536 5 /usr/share
+
+On one machine, it took 4 s and 60 MB for a million files with two million different IDs.
+
+## What's proved
+For any set of IDs, whether you pass it or the scan found it:
+- Every ID falls inside exactly one extent.
+- The extents are sorted, never overlap, and are no more numerous than the limit.
+- No map within the limit wastes fewer IDs, and `wasted` is exactly the number of mapped IDs that aren't in the set.
+- The map stays inside the host range, and uses no host ID twice. No extent is empty or reaches the reserved ID 4294967295.
+- `HostRangeTooSmall` comes only if no map within the limit fits, and `needed` is exactly the size of the smallest one.
+- Fitting always ends, and never overflows or panics, provided that memory doesn't run out.
+
+The compiler also checks that the library only reads files, and never changes one.
+
+## What's only tested
+- **The scan:** that it finds every owner and group, follows no link inside a layer, and fails where it can't read. It's tested on a simulated disk with faults, and from Rust on real folders. The Rust tests that give files to other owners run only as root.
+- Which of two equal gaps is merged, and that the extents take consecutive host IDs.
+- The Rust binding, giving way and cancellation, and the demo.
+
+Arguments are checked on every call. A limit of 0 or over 2^56, the ID 4294967295, or a host range that reaches that ID is rejected as `InvalidArgument`.
