@@ -47,6 +47,8 @@ For any set of IDs, whether you pass it or the scan found it:
 - `HostRangeTooSmall` comes only if no map within the limit fits, and `needed` is exactly the size of the smallest one.
 - Fitting always ends, and never overflows or panics, provided that memory doesn't run out.
 
+`fit_layers` scans once. It fails with an `IoError` exactly when that scan fails, and the error is the scan's own.
+
 The compiler also checks that the library only reads files, and never changes one.
 
 ## What's only tested

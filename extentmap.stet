@@ -92,6 +92,12 @@ export fn fit_layers(folders: [Text], host: HostRange, max_extents: Limit) waits
     }
   }
 
+  // An I/O error is the scan's own, and a scan that fails is never passed over or tried again.
+  claim if fails io.Error(error) {
+    any layers.used_ids(scanned) failed cause { scanned == folders and cause == error }
+  }
+
+  claim layers.used_ids.calls.size == 1
   claim never uses files except [files.read]
 
   fit_ids(layers.used_ids(folders), host, max_extents)
