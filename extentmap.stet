@@ -46,6 +46,11 @@ spec fn are_sorted_and_apart(extents: [Extent]) -> Bool {
   }
 }
 
+// Each extent's host IDs come straight after those of the extents before it.
+spec fn are_packed_from(start: Int, extents: [Extent]) -> Bool {
+  every at, extent in extents { extent.host_start == start + mapped_count(extents[..at]) }
+}
+
 // The kernel refuses an extent that's empty, or that reaches the reserved ID.
 spec fn is_allowed(extent: Extent, host: HostRange) -> Bool {
   extent.count > 0
@@ -67,6 +72,7 @@ spec fn is_fewest_needed(count: Int, ids: Set<Id>, limit: Int) -> Bool {
 spec fn is_best_map(map: IdMap, ids: Set<Id>, host: HostRange, limit: Int) -> Bool {
   (every id in ids { map.extents.count(extent => is_inside(id, extent)) == 1 })
     and are_sorted_and_apart(map.extents)
+    and are_packed_from(host.start, map.extents)
     and map.extents.size <= limit
     and (every extent in map.extents { is_allowed(extent, host) })
     and is_fewest_needed(mapped_count(map.extents), ids, limit)
@@ -135,12 +141,12 @@ fn place(cover: [Span], host_start: Id) -> List<Extent> {
       and extent.host_start + extent.count <= host_start + spans.total_size(cover)
   }
 
-  claim are_sorted_and_apart(result)
+  claim are_sorted_and_apart(result) and are_packed_from(host_start, result)
 
   var extents = List<Extent>(), next = Int(host_start)
   for at, span in cover {
     invariant extents.size == at and are_sorted_and_apart(extents)
-    invariant next == host_start + mapped_count(extents)
+    invariant next == host_start + mapped_count(extents) and are_packed_from(host_start, extents)
     invariant mapped_count(extents) == spans.total_size(cover[..at])
     invariant every done, extent in extents {
       extent.container_start == cover[done].first
