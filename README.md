@@ -43,6 +43,7 @@ For any set of IDs, whether you pass it or the scan found it:
 - Every ID falls inside exactly one extent.
 - The extents are sorted, never overlap, and are no more numerous than the limit.
 - No map within the limit wastes fewer IDs, and `wasted` is exactly the number of mapped IDs that aren't in the set.
+- Narrower gaps are merged before wider ones, and of equally wide gaps the highest are merged first. Consecutive IDs always share an extent.
 - The map stays inside the host range, and uses no host ID twice. No extent is empty or reaches the reserved ID 4294967295.
 - The extents take consecutive host IDs from the start of the range, in the order of their container IDs.
 - `HostRangeTooSmall` comes only if no map within the limit fits, and `needed` is exactly the size of the smallest one.
@@ -54,7 +55,6 @@ The compiler also checks that the library only reads files, and never changes on
 
 ## What's only tested
 - **The scan:** that it finds every owner and group, follows no link inside a layer, and fails where it can't read. It's tested on a simulated disk with faults, and from Rust on real folders. The Rust tests that give files to other owners run only as root.
-- Which of two equal gaps is merged.
 - The Rust binding, giving way and cancellation, and the demo.
 
 Arguments are checked on every call. A limit of 0 or over 2^56, the ID 4294967295, or a host range that reaches that ID is rejected as `InvalidArgument`.

@@ -69,6 +69,24 @@ spec fn is_fewest_needed(count: Int, ids: Set<Id>, limit: Int) -> Bool {
     }
 }
 
+spec fn share_an_extent(low: Id, high: Id, extents: [Extent]) -> Bool {
+  any extent in extents { is_inside(low, extent) and is_inside(high, extent) }
+}
+
+// This settles which of several equally small maps it is. Consecutive IDs are never parted, and a
+// gap that's left open is wider than each merged one, or as wide and lower.
+spec fn are_merged_in_order(extents: [Extent], ids: Set<Id>) -> Bool {
+  every low: Id, high: Id {
+    if spans.are_neighbors(low, high, ids) and not share_an_extent(low, high, extents) {
+      high - low > 1 and every from: Id, to: Id {
+        if spans.are_neighbors(from, to, ids) and share_an_extent(from, to, extents) {
+          high - low > to - from or (high - low == to - from and low < from)
+        }
+      }
+    }
+  }
+}
+
 spec fn is_best_map(map: IdMap, ids: Set<Id>, host: HostRange, limit: Int) -> Bool {
   (every id in ids { map.extents.count(extent => is_inside(id, extent)) == 1 })
     and are_sorted_and_apart(map.extents)
@@ -76,6 +94,7 @@ spec fn is_best_map(map: IdMap, ids: Set<Id>, host: HostRange, limit: Int) -> Bo
     and map.extents.size <= limit
     and (every extent in map.extents { is_allowed(extent, host) })
     and is_fewest_needed(mapped_count(map.extents), ids, limit)
+    and are_merged_in_order(map.extents, ids)
     and map.wasted == mapped_count(map.extents) - ids.size
 }
 

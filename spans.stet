@@ -4,7 +4,7 @@
 // A gap is either merged, which wastes its IDs, or left open, which starts another span. So n spans
 // allow n - 1 open gaps, and those should be the widest.
 
-part proofs/smallest
+part proofs/smallest, proofs/ties
 
 // A user or group ID. The kernel reserves the largest u32 to mean "no ID", and refuses to map it.
 pub type Id = u32 where it < 0xffff_ffff
@@ -34,6 +34,28 @@ pub spec fn is_cover(spans: [Span], ids: Set<Id>, limit: Int) -> Bool {
   spans.size <= limit and every id in ids { is_covered(id, spans) }
 }
 
+// No ID lies between these two, so they're the two sides of a gap.
+pub spec fn are_neighbors(low: Id, high: Id, ids: Set<Id>) -> Bool {
+  ids.has(low) and ids.has(high) and low < high and every id in ids { id <= low or high <= id }
+}
+
+pub spec fn is_merged(low: Id, high: Id, spans: [Span]) -> Bool {
+  any span in spans { span.first <= low and high <= span.last }
+}
+
+// A gap that's open isn't empty. Each merged gap is narrower than it, or as wide and higher.
+pub spec fn are_merged_in_order(spans: [Span], ids: Set<Id>) -> Bool {
+  every low: Id, high: Id {
+    if are_neighbors(low, high, ids) and not is_merged(low, high, spans) {
+      high - low > 1 and every from: Id, to: Id {
+        if are_neighbors(from, to, ids) and is_merged(from, to, spans) {
+          to - from < high - low or (to - from == high - low and from > low)
+        }
+      }
+    }
+  }
+}
+
 spec fn is_increasing(sorted: [Id]) -> Bool {
   every later in 0..sorted.size {
     every earlier in 0..later { sorted[earlier] < sorted[later] }
@@ -48,6 +70,7 @@ spec fn are_gaps_of(gaps: [u32], sorted: [Id]) -> Bool {
 // Returns the spans in ascending order. Of gaps that are equally wide, the lowest stay open.
 pub fn cover(ids: Set<Id>, limit: Limit) -> List<Span> {
   claim is_cover(result, ids, limit) and are_ascending(result)
+  claim are_merged_in_order(result, ids)
   claim ids.size <= total_size(result) <= 0xffff_ffff
   claim every rival: List<Span> {
     if is_cover(rival, ids, limit) { total_size(result) <= total_size(rival) }
@@ -72,6 +95,8 @@ pub fn cover(ids: Set<Id>, limit: Limit) -> List<Span> {
   } by {
     no_cover_costs_less(sorted, width, rival)
   }
+
+  proof open_gaps_are_in_order(ids, sorted, gaps, width, open_ties, spans)
 
   spans
 }
@@ -104,6 +129,10 @@ fn split(sorted: [Id], gaps: [u32], width: Int, open_ties: Int) -> List<Span> {
   proved require width >= 0 and 0 <= open_ties <= gaps.count(gap => gap == width)
   claim result.size == 1 + gaps.count(gap => gap > width) + open_ties
   claim are_ascending(result) and every id in sorted { is_covered(id, result) }
+  claim every at in 0..gaps.size {
+    is_merged(sorted[at], sorted[at + 1], result) == not stays_open(gaps, at, width, open_ties)
+  }
+
   claim sorted.size <= total_size(result) <= 0xffff_ffff
   claim total_size(result) + result.size * width == least_cost(sorted, width, sorted.size)
 
@@ -114,6 +143,11 @@ fn split(sorted: [Id], gaps: [u32], width: Int, open_ties: Int) -> List<Span> {
     invariant at - (sorted[at] - first) <= total_size(spans) <= first
     invariant total_size(spans) + (sorted[at] - first + 1) + (spans.size + 1) * width
       == least_cost(sorted, width, at + 1)
+    invariant first <= sorted[at] and every span in spans { span.last < first }
+    invariant every done in 0..at {
+      (first <= sorted[done] or is_merged(sorted[done], sorted[done + 1], spans))
+        == not stays_open(gaps, done, width, open_ties)
+    }
 
     is_open_tie = gap == width and ties_left > 0
     if is_open_tie { ties_left -= 1 }
