@@ -46,6 +46,7 @@ For any set of IDs, whether you pass it or the scan found it:
 - Narrower gaps are merged before wider ones, and of equally wide gaps the highest are merged first. Consecutive IDs always share an extent.
 - The map stays inside the host range, and uses no host ID twice. No extent is empty or reaches the reserved ID 4294967295.
 - The extents take consecutive host IDs from the start of the range, in the order of their container IDs.
+- The same IDs, range and limit always give the same map, in whatever order the IDs were found.
 - `HostRangeTooSmall` comes only if no map within the limit fits, and `needed` is exactly the size of the smallest one.
 - Fitting always ends, and never overflows or panics, provided that memory doesn't run out.
 

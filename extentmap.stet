@@ -185,3 +185,12 @@ fn place(cover: [Span], host_start: Id) -> List<Extent> {
 
   extents
 }
+
+// Files on the host keep their owners only if the map does. So it mustn't depend on the order of
+// the layers, or on the order in which a disk lists its files.
+pub proof fn the_same_ids_get_the_same_map(a: Set<Id>, b: Set<Id>, host: HostRange, limit: Limit) {
+  require a == b
+  claim if fit_ids(a, host, limit) returns map { fit_ids(b, host, limit) returns map }
+
+  spans.order_is_ignored(a, b, limit)
+}

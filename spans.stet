@@ -160,3 +160,12 @@ fn split(sorted: [Id], gaps: [u32], width: Int, open_ties: Int) -> List<Span> {
   spans.push(Span { first, last: sorted[gaps.size] })
   spans
 }
+
+// Equal sets may have been filled in different orders.
+pub proof fn order_is_ignored(a: Set<Id>, b: Set<Id>, limit: Limit) {
+  require a == b
+  claim cover(a, limit) == cover(b, limit)
+
+  same_members_sorted(a.keys().sorted(), b.keys().sorted(), (x, y) => x < y)
+  prove identical(a.keys().sorted(), b.keys().sorted())
+}
