@@ -52,6 +52,8 @@ For any set of IDs, whether you pass it or the scan found it:
 
 `fit_layers` scans once. It fails with an `IoError` exactly when that scan fails, and the error is the scan's own.
 
+The scan returns exactly the owners and groups that its lookups gave. None is dropped, and none is added.
+
 The compiler also checks that the library only reads files, and never changes one.
 
 ## What's only tested
