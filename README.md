@@ -52,7 +52,11 @@ For any set of IDs, whether you pass it or the scan found it:
 
 `fit_layers` scans once. It fails with an `IoError` exactly when that scan fails, and the error is the scan's own.
 
-The scan returns exactly the owners and groups that its lookups gave. None is dropped, and none is added.
+For a scan that succeeds:
+- It has looked up each layer's own folder, and walked it with the standard library's walk.
+- It has looked up every entry that the walk reported, of whatever kind, and never told the walk to skip a folder or to stop.
+- The walk reported no failure, and none of those lookups failed or found its file gone.
+- It returns exactly the owners and groups that those lookups gave. None is dropped, and none is added.
 
 The compiler also checks that the library only reads files, and never changes one.
 

@@ -12,8 +12,7 @@ spec fn is_owner(id: Id, metadata: unix.Metadata) -> Bool {
   id == metadata.user or id == metadata.group
 }
 
-// A lookup has given this ID as the owner or the group of a layer's folder, or of an entry below
-// it.
+// A lookup of a layer's folder, or of an entry below it, has given this ID.
 spec fn was_seen(id: Id) -> Bool {
   (any file_details.metadata_of<io.Folder>(_) returned metadata { is_owner(id, metadata) })
     or any file_trees.metadata_of(_) returned some(metadata) { is_owner(id, metadata) }
@@ -25,6 +24,13 @@ pub fn used_ids(layers: [Text]) -> Set<Id> fails io.Error {
   claim if succeeds {
     every id: Id { result.has(id) == was_seen(id) }
   }
+
+  // No layer is left out, and no entry's failure is passed over.
+  claim if succeeds {
+    every layer in layers { add_layer(layer: system.any_path(layer)) returned _ }
+  }
+
+  claim if succeeds { add_entry never failed }
 
   var ids = Set<Id>()
 
@@ -43,10 +49,22 @@ fn add_layer(edit ids: Set<Id>, layer: Path) fails io.Error {
     every id: Id { ids.has(id) == ((old ids).has(id) or was_seen(id)) }
   }
 
+  // The layer's own folder is both looked up and walked.
+  claim if succeeds {
+    any io.Folder.open_to_read(path) returned top {
+      path == layer
+        and file_details.metadata_of<io.Folder>(top) returned _
+        and file_trees.walk_in(top) returned _
+    }
+  }
+
   folder = io.Folder.open_to_read(layer)
   add_owners(edit ids, file_details.metadata_of(folder))
 
   file_trees.walk_in(folder, entry => {
+    // Whatever an entry's kind, name or depth, it's examined, and the walk goes on below it.
+    claim if succeeds { result is :enter and add_entry(entry: entry) returned _ }
+
     // An entry's own failure wouldn't say which layer it's in.
     add_entry(edit ids, entry) catch e {
       fail folder.error(system.decode_file_name(entry.relative_path), e.reason)
@@ -60,6 +78,9 @@ fn add_entry(edit ids: Set<Id>, entry: file_trees.WalkEntry) fails io.Error {
   claim if succeeds {
     every id: Id { ids.has(id) == ((old ids).has(id) or was_seen(id)) }
   }
+
+  claim if succeeds { entry.event is not :failed(_) }
+  claim if succeeds and entry.event is :found(_) { file_trees.metadata_of(entry) returned some(_) }
 
   // This lets the caller's other futures run, and lets it cancel a long scan.
   if not tasks.yield_now() { fail file_trees.error_at(entry, :canceled) }
