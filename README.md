@@ -58,7 +58,7 @@ For a scan that succeeds:
 - The walk reported no failure, and none of those lookups failed or found its file gone.
 - It returns exactly the owners and groups that those lookups gave. None is dropped, and none is added.
 
-The compiler also checks that the library only reads files, and never changes one.
+Any scan, even one that fails, opens only the layers by their paths. It reaches all else from an open folder, by calls that follow no link. The compiler also checks that the library only reads files, and never changes one.
 
 ## What's only tested
 - **The scan:** that it finds every owner and group, follows no link inside a layer, and fails where it can't read. It's tested on a simulated disk with faults, and from Rust on real folders. The Rust tests that give files to other owners run only as root.

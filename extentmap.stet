@@ -7,6 +7,9 @@ import io
 import ./layers
 import ./spans { Span }
 
+// No export can go round the scan, and what's proved of it, to reach a file.
+claim never uses files except [layers.used_ids]
+
 pub type Id = spans.Id
 pub type Limit = spans.Limit
 

@@ -3,9 +3,9 @@
 import file_details
 import file_trees
 import io
-import system
+import system { Disk }
 import tasks
-import unix
+import unix { FileInfo }
 import ./spans { Id }
 
 spec fn is_owner(id: Id, metadata: unix.Metadata) -> Bool {
@@ -32,6 +32,13 @@ pub fn used_ids(layers: [Text]) -> Set<Id> fails io.Error {
 
   claim if succeeds { add_entry never failed }
 
+  // It goes nowhere but into the layers that it's given.
+  claim before add_layer(_, path) {
+    any layer in layers { path == system.any_path(layer) }
+  }
+
+  claim never uses files except [add_layer]
+
   var ids = Set<Id>()
 
   // Looking up a file blocks the caller's thread, so a task for each layer would gain nothing.
@@ -57,6 +64,25 @@ fn add_layer(edit ids: Set<Id>, layer: Path) fails io.Error {
         and file_trees.walk_in(top) returned _
     }
   }
+
+  // Only the first open goes by a path. All else is reached from an open folder, and from there the
+  // system follows no link and takes no `..`.
+  claim before Disk.open(at, mode, _) {
+    mode is :read and (at is :below(_, _) or Disk.open never called)
+  }
+
+  claim before FileInfo.stat(at, follow) { at is :below(_, _) and not follow }
+
+  // The others here only take what's already open.
+  claim never uses files except [
+    Disk.open,
+    FileInfo.stat,
+    Disk.close,
+    Disk.stat_file,
+    FileInfo.stat_of,
+    FileInfo.read_folder,
+    FileInfo.read_names,
+  ]
 
   folder = io.Folder.open_to_read(layer)
   add_owners(edit ids, file_details.metadata_of(folder))
