@@ -50,7 +50,7 @@ For any set of IDs, whether you pass it or the scan found it:
 - `HostRangeTooSmall` comes only if no map within the limit fits, and `needed` is exactly the size of the smallest one.
 - Fitting always ends, and never overflows or panics, provided that memory doesn't run out.
 
-`fit_layers` scans once. It fails with an `IoError` exactly when that scan fails, and the error is the scan's own.
+`fit_layers` scans once. It fails with an `IoError` exactly when that scan fails, and the error is the scan's own. It never panics, provided that memory doesn't run out and that the system reports valid IDs.
 
 For a scan that succeeds:
 - It has looked up each layer's own folder, and walked it with the standard library's walk.

@@ -127,6 +127,7 @@ export fn fit_layers(folders: [Text], host: HostRange, max_extents: Limit) waits
 
   claim layers.used_ids.calls.size == 1
   claim never uses files except [files.read]
+  claim never panics
 
   fit_ids(layers.used_ids(folders), host, max_extents)
 }
