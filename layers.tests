@@ -96,3 +96,101 @@ test "whatever the disk does, a scan finds every ID or fails" {
   if found is some(ids) { expect ids == [0, 1, 2, 3, 4, 5, 6] }
   expect Fs.changes_tried == changes
 }
+
+type Kind = folder | file | pipe | mounted_folder | link | hard_link
+
+// A node's `parent` chooses among the folders so far, and a link's `target` among all the nodes.
+data Node { kind: Kind, parent: u8, target: u8, name: u8 }
+
+// Each name gets a number after it, so that no two are the same. The last one isn't UTF-8.
+const names: List<List<u8>> = [['a'], ['.'], ['.', '.'], ['.', 'w', 'h', '.'], [' ', '\n'], [0xff]]
+
+// The scan is given the first two, so a link can lead to the other layer, or out of both.
+const tops: List<Text> = ["base", "app", "outside"]
+
+// Builds the nodes on the disk, and returns the IDs that it put in the layers. All but a hard link
+// get an owner and a group of their own, so that missing any one shows.
+fn plant(nodes: [Node]) -> List<Id> {
+  var folders = List<Text>(), files = List<Text>(), owners = Map<Text, Id>()
+  for top in tops {
+    io.make_folders(system.any_path(top))
+    folders.push(top)
+    owners[top] = give_away(top, owners.size)
+  }
+
+  for at, node in nodes {
+    name = system.decode_file_name(names[node.name % names.size])
+    path = "{folders[Int(node.parent) % folders.size]}/{name}{at}"
+    place = system.any_path(path)
+    match node.kind {
+      :folder | :mounted_folder => {
+        io.make_folders(place)
+        if node.kind is :mounted_folder { Fs.mount(path) }
+        folders.push(path)
+      }
+      :file => {
+        io.save(place, "")
+        files.push(path)
+      }
+      :pipe => file_details.make_pipe(place, 0o600)
+      :link => {
+        target = owners.keys()[Int(node.target) % owners.size]
+        file_details.make_symlink(system.any_path("/here/{target}"), place)
+      }
+      :hard_link => {
+        if files.is_empty() { continue }
+        target = files[Int(node.target) % files.size]
+        file_details.make_hard_link(
+          system.any_path(target),
+          place,
+        ) catch io.Error { reason: :cross_device, .. } {
+          continue
+        }
+
+        owners[path] = owners[target]
+        continue
+      }
+    }
+
+    owners[path] = give_away(path, owners.size)
+  }
+
+  var ids = Set<Id>()
+  for path, user in owners {
+    if not path.starts_with("outside") { ids.extend([user, user + 1]) }
+  }
+
+  ids.keys().sorted()
+}
+
+// Gives the path itself, even if it's a link, to the nth user and the group after it.
+fn give_away(path: Str, nth: Int) -> Id {
+  user = 100 + 3 * nth
+  file_details.set_metadata(io.Folder.open_to_edit("."), path, user: user, group: user + 1)
+  Id(user)
+}
+
+// Shares nothing with the scan: it goes by whole paths, and uses neither handles nor std's walk.
+fn walk_by_paths(layers: [Text]) -> List<Id> {
+  var ids = Set<Id>(), waiting = copy layers
+  while waiting.pop() is some(path) {
+    metadata = file_details.metadata(system.any_path(path), follow: false) else panic("it's listed")
+    ids.extend([Id(metadata.user), Id(metadata.group)])
+    if metadata.kind is :folder {
+      for name in io.list_names(system.any_path(path)) { waiting.push("{path}/{name}") }
+    }
+  }
+
+  ids.keys().sorted()
+}
+
+test "a scan of drawn trees finds what was planted, and what a plain walk finds" (
+  nodes: List<Node>,
+) {
+  planted = plant(nodes)
+  changes = Fs.changes_tried
+
+  expect scan(["base", "app"]) == planted
+  expect Fs.changes_tried == changes and Fs.open_count() == 0
+  for top in tops { expect scan([top]) == walk_by_paths([top]) }
+}
