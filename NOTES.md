@@ -1,6 +1,7 @@
 # Notes
 
 ## Open questions about the spec
+- **Should a scan try to notice a layer that changes under it?** Rule 6 relies on the layers staying unchanged. If a folder is moved between its listing and its visit, the standard library's walk leaves it out without a word, and the map can lack its IDs. Comparing each folder's time before and after its visit would catch most such moves, but not all, and would also refuse harmless changes. So it isn't done, and the caller has to keep the layers still.
 - **One map, or one for users and one for groups?** The kernel has a `uid_map` and a `gid_map`, but SPEC.md speaks of one host range and one map. So owners and groups are pooled, and the same map serves as both. Two maps could waste fewer IDs.
 - **Should ID 0 always be mapped?** Most containers need a root, but SPEC.md asks for the least waste. So 0 is treated like any other ID, and layers in which root owns nothing get a map without it.
 - **Should the map's length as text be limited too?** Linux also wants a map's text to be shorter than a page, usually 4,096 bytes, which a few hundred entries can exceed. SPEC.md limits only the entries, so a caller who meets that has to pass a lower limit.

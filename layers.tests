@@ -194,3 +194,47 @@ test "a scan of drawn trees finds what was planted, and what a plain walk finds"
   expect Fs.changes_tried == changes and Fs.open_count() == 0
   for top in tops { expect scan([top]) == walk_by_paths([top]) }
 }
+
+// The test below scans once for each call that a scan makes, so its trees are kept small.
+type FewNodes = List<Node> where it.size <= 12
+
+test "whichever call to the disk fails, a scan misses nothing or names the layer" (
+  nodes: FewNodes,
+) {
+  planted = plant(nodes)
+
+  var good_calls = 0
+  while Fs.failing_calls.is_empty() {
+    Fs.failing_calls = [good_calls]
+    good_calls += 1
+    found = scan(["base", "app"]) catch e {
+      expect Fs.failing_calls.is_empty() and Fs.open_count() == 0
+      expect e.path.cut('/').0 is "base" | "app"
+      continue
+    }
+
+    // Either the scan ended before the failing call, which also ends the loop, or that was a
+    // listing, which std's walk tries again.
+    expect found == planted
+  }
+}
+
+test "a file's lookup fails the scan with its own reason, whatever that is" {
+  add_file("layer/file", 1, 1)
+  reason = each(system.FsError.all)
+  FileInfo.stat.answer_next(:failed(reason))
+  expect scan(["layer"]) fails io.Error { path: "layer/file", reason: given, .. }
+    and given == reason
+}
+
+test "a subfolder's lookup fails the scan too, unless the folder has gone" {
+  add_file("layer/folder/file", 1, 1)
+  reason = each(system.FsError.all)
+
+  // std's walk takes this for a folder that was removed, and doesn't report it. See NOTES.md.
+  if reason is :missing { return }
+
+  FileInfo.stat.answer_next(:failed(reason))
+  expect scan(["layer"]) fails io.Error { path: "layer/folder", reason: given, .. }
+    and given == reason
+}
