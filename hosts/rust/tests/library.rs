@@ -2,7 +2,7 @@
 
 mod common;
 
-use common::Layer;
+use common::{found_ids, Layer, EVERY_ID};
 use std::collections::BTreeSet;
 use std::ffi::OsStr;
 use std::fs;
@@ -14,24 +14,7 @@ use std::task::{Context, Waker};
 use std::thread;
 
 use stet_extentmap::stet::{block_on, Error, ErrorKind};
-use stet_extentmap::{fit_ids, fit_layers, FitLayersFailure, HostRange, IdMap, SystemFsError};
-
-const EVERY_ID: HostRange = HostRange {
-    start: 0,
-    count: u32::MAX,
-};
-
-fn mapped_ids(map: &IdMap) -> Vec<u32> {
-    map.extents
-        .iter()
-        .flat_map(|e| e.container_start..e.container_start + e.count)
-        .collect()
-}
-
-/// With this many extents no gap is merged, so the map holds just the IDs that were found.
-fn found_ids(layer: &str) -> Vec<u32> {
-    mapped_ids(&block_on(fit_layers(&[layer.into()], &EVERY_ID, 1_000_000)).unwrap())
-}
+use stet_extentmap::{fit_ids, fit_layers, FitLayersFailure, HostRange, SystemFsError};
 
 #[test]
 fn arguments_that_the_kernel_would_refuse_are_rejected() {

@@ -1,6 +1,30 @@
+// Each test file uses only some of these helpers.
+#![allow(dead_code)]
+
 use std::fs;
 use std::os::unix::fs::{lchown, MetadataExt};
 use std::path::{Path, PathBuf};
+
+use stet_extentmap::stet::block_on;
+use stet_extentmap::{fit_layers, HostRange};
+
+pub const EVERY_ID: HostRange = HostRange {
+    start: 0,
+    count: u32::MAX,
+};
+
+/// With this many extents no gap is merged, so the map holds just the IDs that were found.
+pub fn found_in_all(layers: &[String]) -> Vec<u32> {
+    let map = block_on(fit_layers(layers, &EVERY_ID, 1_000_000)).unwrap();
+    map.extents
+        .iter()
+        .flat_map(|e| e.container_start..e.container_start + e.count)
+        .collect()
+}
+
+pub fn found_ids(layer: &str) -> Vec<u32> {
+    found_in_all(&[layer.into()])
+}
 
 /// A layer folder that's removed when its test ends.
 pub struct Layer(pub PathBuf);
