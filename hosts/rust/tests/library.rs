@@ -47,6 +47,17 @@ fn a_failure_has_its_path_and_reason() {
 }
 
 #[test]
+fn a_path_with_a_zero_byte_is_refused_and_not_cut_short() {
+    let layer = Layer::new("zero");
+    match block_on(fit_layers(&[layer.path() + "\0/other"], &EVERY_ID, 1)) {
+        Err(Error::Failed(FitLayersFailure::IoError(error))) => {
+            assert_eq!(error.reason, SystemFsError::Invalid)
+        }
+        other => panic!("{other:?}"),
+    }
+}
+
+#[test]
 #[ignore = "needs root"]
 fn links_pipes_and_odd_names_count_as_themselves() {
     let (layer, outside) = (Layer::new("odd"), Layer::new("outside"));
@@ -85,6 +96,18 @@ fn a_tree_may_be_deeper_than_the_longest_path() {
 
 #[test]
 #[ignore = "needs root"]
+fn a_folder_may_hold_more_names_than_one_listing_returns() {
+    let layer = Layer::new("wide");
+    // Each folder gets about a megabyte of names.
+    for id in 1..=10_000 {
+        let folder = if id % 2 == 0 { "." } else { "inner" };
+        layer.add_owned(format!("{folder}/{id:0200}"), id, 0);
+    }
+    assert_eq!(found_ids(&layer.path()), Vec::from_iter(0..=10_000));
+}
+
+#[test]
+#[ignore = "needs root"]
 fn scans_at_the_same_time_each_find_their_own_ids() {
     thread::scope(|scope| {
         for first in [10_000, 20_000, 30_000, 40_000] {
@@ -100,6 +123,16 @@ fn scans_at_the_same_time_each_find_their_own_ids() {
     });
 }
 
+/// Counts this process's handles on the layer's folder, and on whatever is below it.
+fn open_handles(layer: &Layer) -> usize {
+    let top = layer.0.canonicalize().unwrap();
+    fs::read_dir("/proc/self/fd")
+        .unwrap()
+        .filter_map(|handle| handle.unwrap().path().read_link().ok())
+        .filter(|target| target.starts_with(&top))
+        .count()
+}
+
 #[test]
 fn a_long_scan_gives_way_and_can_be_dropped() {
     let layer = Layer::new("long");
@@ -112,7 +145,9 @@ fn a_long_scan_gives_way_and_can_be_dropped() {
     let mut scan = Box::pin(fit_layers(&layers, &EVERY_ID, 1));
     let mut context = Context::from_waker(Waker::noop());
     assert!(scan.as_mut().poll(&mut context).is_pending());
+    assert_ne!(open_handles(&layer), 0);
     drop(scan);
+    assert_eq!(open_handles(&layer), 0);
 
     assert_eq!(found_ids(&layer.path()), before);
 }
