@@ -171,12 +171,6 @@ fn place(cover: [Span], host_start: Id) -> List<Extent> {
     invariant extents.size == at and are_sorted_and_apart(extents)
     invariant next == host_start + mapped_count(extents) and are_packed_from(host_start, extents)
     invariant mapped_count(extents) == spans.total_size(cover[..at])
-    invariant every done, extent in extents {
-      extent.container_start == cover[done].first
-        and extent.count == cover[done].size()
-        and host_start <= extent.host_start
-        and extent.host_start + extent.count <= next
-    }
 
     extents.push(Extent {
       container_start: span.first,

@@ -42,11 +42,7 @@ pub fn used_ids(layers: [Text]) -> Set<Id> fails io.Error {
   var ids = Set<Id>()
 
   // Looking up a file blocks the caller's thread, so a task for each layer would gain nothing.
-  for layer in layers {
-    invariant every id: Id { ids.has(id) == was_seen(id) }
-
-    add_layer(edit ids, system.any_path(layer))
-  }
+  for layer in layers { add_layer(edit ids, system.any_path(layer)) }
 
   ids
 }

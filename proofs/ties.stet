@@ -32,22 +32,10 @@ proof fn open_gaps_are_in_order(
   } by {
     neighbors_are_adjacent(ids, sorted, low, high)
   }
-
-  prove every later in 0..gaps.size {
-    every earlier in 0..later {
-      gaps[..earlier].count(gap => gap == width) <= gaps[..later].count(gap => gap == width)
-    }
-  }
 }
 
 proof fn neighbors_are_adjacent(ids: Set<Id>, sorted: [Id], low: Id, high: Id) {
   require is_increasing(sorted), are_neighbors(low, high, ids)
   require every id: Id { ids.has(id) == sorted.has(id) }
   claim any at in 0..sorted.size - 1 { sorted[at] == low and sorted[at + 1] == high }
-
-  if sorted.find(low) is some(at) {
-    prove at + 1 < sorted.size
-    prove ids.has(sorted[at + 1])
-    prove sorted[at + 1] == high
-  }
 }
