@@ -39,6 +39,7 @@ hosts/rust is a small command that prints the map as `uid_map` lines. Its argume
 On one machine, it took 4 s and 60 MB for a million files with two million different IDs.
 
 ## What's proved
+### The map
 For any set of IDs, whether you pass it or the scan found it:
 - Every ID falls inside exactly one extent.
 - The extents are sorted, never overlap, and are no more numerous than the limit.
@@ -50,18 +51,27 @@ For any set of IDs, whether you pass it or the scan found it:
 - `HostRangeTooSmall` comes only if no map within the limit fits, and `needed` is exactly the size of the smallest one.
 - Fitting always ends, and never overflows or panics, provided that memory doesn't run out.
 
+### The scan
 `fit_layers` scans once. It fails with an `IoError` exactly when that scan fails, and the error is the scan's own. It never panics, provided that memory doesn't run out and that the system reports valid IDs.
 
-For a scan that succeeds:
-- It has looked up each layer's own folder, and walked it with the standard library's walk.
+If a scan succeeds:
+- It has looked up each layer's own folder, and walked it with the walk in Stet's standard library.
 - It has looked up every entry that the walk reported, of whatever kind, and never told the walk to skip a folder or to stop.
 - The walk reported no failure, and none of those lookups failed or found its file gone.
 - It returns exactly the owners and groups that those lookups gave. None is dropped, and none is added.
 
-Any scan, even one that fails, opens only the layers by their paths. It reaches all else from an open folder, by calls that follow no link. The compiler also checks that the library only reads files, and never changes one.
+Any scan, even one that fails, opens only the layers by their paths. It reaches all else from an open folder, by calls that follow no link. The compiler also checks that the library only reads files. The system may still update a folder's access time when it's listed.
+
+### Where the proofs stop
+- They don't say that the walk reports everything in a layer, or that a scan ever succeeds or ends.
+- They trust the standard library's claims, and that the system's calls do what they say.
+- They don't cover a layer that changes during a scan. A folder that's moved meanwhile can be left out with no error, so keep the layers still.
 
 ## What's only tested
-- **The scan:** that it finds every owner and group, follows no link inside a layer, and fails where it can't read. It's tested on a simulated disk with faults, and from Rust on real folders. The Rust tests that give files to other owners run only as root.
+- **That a scan of readable layers succeeds, and reaches every file.** It's compared with an independent walk of drawn trees, both on a simulated disk and from Rust on a real one. The real trees have links, hard links, pipes, sockets, devices and whiteouts. Mounted disks are only simulated. Other tests have a very deep tree and very wide folders.
+- **That the walk reports what it can't read, and that the error names the path.** On the simulated disk, access is denied, and each call of a scan is made to fail in turn.
 - The Rust binding, giving way and cancellation, and the demo.
+
+The Rust tests that give files to other owners or make devices run only as root. They include those on drawn trees.
 
 Arguments are checked on every call. A limit of 0 or over 2^56, the ID 4294967295, or a host range that reaches that ID is rejected as `InvalidArgument`.
