@@ -43,6 +43,15 @@ test "a layer may be named by a link" {
   expect scan(["short"]) == [0, 5, 6]
 }
 
+test "a layer's path means its own bytes, even where std would take them for an escape" {
+  // In std's paths, this character stands for the one byte, which isn't UTF-8.
+  byte = u8(each(0x80..=0xff))
+  layer = system.decode_file_name([byte])
+  add_file("{system.decode_file_name(layer.bytes)}/file", 1, 2)
+  add_file("{layer}/file", 666, 666)
+  expect scan([layer]) == [0, 1, 2]
+}
+
 test "a layer that's missing or isn't a folder fails the scan" {
   add_file("good/file", 1, 1)
   expect scan(["good", "gone"]) fails io.Error { path: "gone", reason: :missing, .. }

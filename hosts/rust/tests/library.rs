@@ -9,6 +9,7 @@ use std::fs;
 use std::future::Future;
 use std::os::unix::ffi::OsStrExt;
 use std::os::unix::fs::{lchown, symlink};
+use std::path::Path;
 use std::process::Command;
 use std::task::{Context, Waker};
 use std::thread;
@@ -54,6 +55,21 @@ fn a_path_with_a_zero_byte_is_refused_and_not_cut_short() {
             assert_eq!(error.reason, SystemFsError::Invalid)
         }
         other => panic!("{other:?}"),
+    }
+}
+
+#[test]
+#[ignore = "needs root"]
+fn a_layers_path_may_hold_private_use_characters() {
+    let parent = Layer::new("private-use");
+    // Stet's paths use these characters to stand for single bytes.
+    for (name, bytes) in [
+        ("\u{10feff}", &b"\xff"[..]),
+        ("\u{10fec3}\u{10fea9}", "é".as_bytes()),
+    ] {
+        parent.add_owned(format!("{name}/file"), 1, 2);
+        parent.add_owned(Path::new(OsStr::from_bytes(bytes)).join("file"), 666, 666);
+        assert_eq!(found_ids(&format!("{}/{name}", parent.path())), [0, 1, 2]);
     }
 }
 
