@@ -20,6 +20,7 @@
 - Of equally wide gaps, the highest are merged first.
 - Everything in a layer counts: its own folder, subfolders, links, pipes, devices, whiteouts, mounted disks, and files that a later layer hides. IDs inside ACLs or other extended attributes don't.
 - A layer's own path may be a link, and has to be UTF-8. The names inside it may be any bytes.
+- In an error's path, a byte that isn't UTF-8 appears as the character U+10FE00 plus that byte. If a name really has a character from U+10FE80 to U+10FEFF, each of its bytes appears that way too.
 - No layers, or no IDs, give an empty map. The demo asks for at least one layer.
 - Layers have to stay unchanged during a scan. A listed file that has gone fails the call, but a folder that's moved or a file that's added meanwhile can go unnoticed.
 - The demo prints the map on standard output and the waste on standard error. It exits with 2 for arguments that it can't parse, and with 1 for any other failure.

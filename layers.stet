@@ -27,14 +27,14 @@ pub fn used_ids(layers: [Text]) -> Set<Id> fails io.Error {
 
   // No layer is left out, and no entry's failure is passed over.
   claim if succeeds {
-    every layer in layers { add_layer(layer: system.any_path(layer)) returned _ }
+    every layer in layers { add_layer(layer: path_of(layer)) returned _ }
   }
 
   claim if succeeds { add_entry never failed }
 
   // It goes nowhere but into the layers that it's given.
   claim before add_layer(_, path) {
-    any layer in layers { path == system.any_path(layer) }
+    any layer in layers { path == path_of(layer) }
   }
 
   claim never uses files except [add_layer]
@@ -42,10 +42,14 @@ pub fn used_ids(layers: [Text]) -> Set<Id> fails io.Error {
   var ids = Set<Id>()
 
   // Looking up a file blocks the caller's thread, so a task for each layer would gain nothing.
-  for layer in layers { add_layer(edit ids, system.any_path(layer)) }
+  for layer in layers { add_layer(edit ids, path_of(layer)) }
 
   ids
 }
+
+// In a Path, some private-use characters stand for bytes that aren't UTF-8. In a caller's text they
+// stand for themselves, so they have to be escaped.
+fn path_of(layer: Str) -> Path { system.any_path(system.decode_file_name(layer.bytes)) }
 
 fn add_layer(edit ids: Set<Id>, layer: Path) fails io.Error {
   claim if succeeds {
