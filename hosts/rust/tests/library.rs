@@ -101,12 +101,7 @@ fn links_pipes_and_odd_names_count_as_themselves() {
 fn a_tree_may_be_deeper_than_the_longest_path() {
     let layer = Layer::new("deep");
     layer.add_owned("inner/file", 7, 8);
-    let (inner, outer) = (layer.0.join("inner"), layer.0.join("outer"));
-    for _ in 0..300 {
-        fs::create_dir(&outer).unwrap();
-        fs::rename(&inner, outer.join("a-rather-long-folder-name")).unwrap();
-        fs::rename(&outer, &inner).unwrap();
-    }
+    layer.bury("inner", 300, "a-rather-long-folder-name");
     assert_eq!(found_ids(&layer.path()), [0, 7, 8]);
 }
 

@@ -4,6 +4,8 @@ mod common;
 
 use common::{found_ids, Layer};
 use std::fs;
+use std::ops::Range;
+use std::os::unix::fs::symlink;
 use std::time::{Duration, Instant};
 
 /// A scan may take this many times what it should, which leaves room for a busy machine.
@@ -19,20 +21,40 @@ fn scan_time(layer: &Layer) -> Duration {
     (0..3).map(time).min().unwrap()
 }
 
-#[test]
-fn files_far_down_are_scanned_as_fast_as_files_at_the_top() {
-    let layer = Layer::new("buried");
-    for name in 0..20_000 {
-        layer.add(format!("inner/{name}"));
-    }
-    let shallow = scan_time(&layer);
+#[derive(Clone, Copy, Debug)]
+enum Shape {
+    Files,
+    Links,
+    Folders,
+    Tree,
+}
 
-    let (inner, outer) = (layer.0.join("inner"), layer.0.join("outer"));
-    for _ in 0..500 {
-        fs::create_dir(&outer).unwrap();
-        fs::rename(&inner, outer.join("a".repeat(250))).unwrap();
-        fs::rename(&outer, &inner).unwrap();
+/// Adds the entries with those numbers to the layer's folder `inner`.
+fn fill(layer: &Layer, shape: Shape, numbers: Range<u32>) {
+    for n in numbers {
+        match shape {
+            Shape::Files => drop(layer.add(format!("inner/{n}"))),
+            Shape::Links => symlink("..", layer.0.join(format!("inner/{n}"))).unwrap(),
+            Shape::Folders => fs::create_dir(layer.0.join(format!("inner/{n}"))).unwrap(),
+            Shape::Tree => drop(layer.add(format!("inner/{}/{}/{n}", n / 100, n / 10))),
+        }
     }
-    let deep = scan_time(&layer);
-    assert!(deep < shallow * SLACK, "{shallow:?} became {deep:?}");
+}
+
+#[test]
+fn a_scans_time_goes_by_the_number_of_entries_and_not_by_where_they_are() {
+    for shape in [Shape::Files, Shape::Links, Shape::Folders, Shape::Tree] {
+        let layer = Layer::new("timed");
+        fs::create_dir(layer.0.join("inner")).unwrap();
+        fill(&layer, shape, 0..1000);
+        let few = scan_time(&layer);
+
+        fill(&layer, shape, 1000..20_000);
+        let many = scan_time(&layer);
+        assert!(many < few * 20 * SLACK, "{shape:?}: {few:?}, then {many:?}");
+
+        layer.bury("inner", 500, &"a".repeat(250));
+        let deep = scan_time(&layer);
+        assert!(deep < many * SLACK, "{shape:?}: {many:?}, buried {deep:?}");
+    }
 }

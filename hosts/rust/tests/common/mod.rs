@@ -58,6 +58,17 @@ impl Layer {
     pub fn add_owned(&self, name: impl AsRef<Path>, user: u32, group: u32) {
         lchown(self.add(name), Some(user), Some(group)).unwrap();
     }
+
+    /// Moves what's in `folder` down that many levels, each called `name`. It works from the top,
+    /// so the tree may get deeper than the longest path.
+    pub fn bury(&self, folder: &str, levels: usize, name: &str) {
+        let (inner, outer) = (self.0.join(folder), self.0.join("outer"));
+        for _ in 0..levels {
+            fs::create_dir(&outer).unwrap();
+            fs::rename(&inner, outer.join(name)).unwrap();
+            fs::rename(&outer, &inner).unwrap();
+        }
+    }
 }
 
 impl Drop for Layer {
