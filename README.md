@@ -29,7 +29,9 @@ fn main() -> Result<(), stet::BoxError> {
 
 Both fail with `HostRangeTooSmall { needed, available }` if no map fits. `fit_layers` also fails with an `IoError` that names the path, if part of a layer can't be examined.
 
-Scan from outside the container's user namespace, since inside one the kernel reports each unmapped owner as 65534.
+Scan from outside the container's user namespace, since inside one the kernel reports each unmapped owner as 65534. The layers have to have the image's own IDs on disk, and not ones that an earlier map has shifted.
+
+Linux takes up to 340 entries, but only if their text is shorter than a page, usually 4,096 bytes. The library doesn't check that. If the kernel refuses a long map, pass a lower limit: 124 entries always fit.
 
 ## The demo
 hosts/rust is a small command that prints the map as `uid_map` lines. Its arguments are the host range, the limit on extents and the layers. Build the crate first, and then try it on any folder that you can read:
@@ -64,12 +66,15 @@ Any scan, even one that fails, opens only the layers by their paths. It reaches 
 
 ### Where the proofs stop
 - They don't say that the walk reports everything in a layer, or that a scan ever succeeds or ends.
+- They don't say that the path which is opened is spelled just as you gave it.
 - They trust the standard library's claims, and that the system's calls do what they say.
-- They don't cover a layer that changes during a scan. A folder that's moved meanwhile can be left out with no error, so keep the layers still.
+- They don't cover a layer that changes during a scan. A file or folder that's moved meanwhile can be left out with no error, so keep the layers still.
 
 ## What's only tested
 - **That a scan of readable layers succeeds, and reaches every file.** It's compared with an independent walk of drawn trees, both on a simulated disk and from Rust on a real one. The real trees have links, hard links, pipes, sockets, devices and whiteouts. Mounted disks are only simulated. Other tests have a very deep tree and very wide folders.
 - **That the walk reports what it can't read, and that the error names the path.** On the simulated disk, access is denied, and each call of a scan is made to fail in turn.
+- **That a layer's path leads to the folder that you named,** including through links and with private-use characters.
+- **That a scan's time goes by the number of files,** and hardly by how far down they are. That's timed on 20,000 entries, at the top and 500 folders down.
 - The Rust binding, giving way and cancellation, and the demo.
 
 The Rust tests that give files to other owners or make devices run only as root. They include those on drawn trees.
