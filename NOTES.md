@@ -1,27 +1,35 @@
 # Notes
 
 ## Open questions about the spec
-- **Should a scan try to notice a layer that changes under it?** Rule 6 relies on the layers staying unchanged. The map lacks IDs, with no error, if a folder is renamed between its listing and its visit, or if a file moves from a folder that's still to come into one that's done. Comparing each folder's time before and after its visit would catch only the first. Catching both takes a second walk, which doubles the time and also refuses harmless changes. So it isn't done, and the caller has to keep the layers still.
-- **Do the layers have the image's own IDs on disk?** The scan takes each owner as the disk reports it. A layer that was unpacked without root has host IDs instead, or just the operator's with the real ones in extended attributes, and the map then covers the wrong IDs with no error. And an operator without root can't scan a layer that has another owner's private folder. Reading the owners from the layers' archives would avoid both, but SPEC.md asks for folders.
-- **One map, or one for users and one for groups?** The kernel has a `uid_map` and a `gid_map`, but SPEC.md speaks of one host range and one map. So owners and groups are pooled, and the same map serves as both. Two maps could waste fewer IDs.
-- **Should ID 0 always be mapped?** Most containers need a root, but SPEC.md asks for the least waste. So 0 is treated like any other ID, and layers in which root owns nothing get a map without it.
-- **Should the map's length as text be limited too?** Linux also wants a map's text to be shorter than a page, usually 4,096 bytes, and 340 entries for the IDs 1000, 1100, 1200 and so on take 5,010. SPEC.md limits only the entries, so a caller who meets that has to pass a lower limit. 124 entries always fit.
+None.
 
 ## Rules that must always hold
-1. Every owner and group in my layers falls inside exactly one extent.
-2. The extents are sorted, never overlap, and are no more numerous than my limit.
-3. No map within my limit wastes fewer IDs, and the waste that I'm told is the real waste.
-4. The map uses only host IDs from my range, and never gives one host ID to two container IDs.
-5. I'm refused for lack of room only if no map would fit, and then I'm told exactly how many IDs are needed.
+Rules 1 to 5 and 8 hold for each map by itself. A pooled map's IDs are the owners and groups in my layers, and it has no pins. A user map's are the owners, and a group map's the groups, each with its extra IDs.
+
+1. Every one of a map's IDs falls inside exactly one entry.
+2. The entries are sorted by container ID, never overlap, and are no more numerous than my limit, pins included.
+3. No map with my pins, within my limit, wastes fewer IDs, and the waste that I'm told is the real waste.
+4. The map uses only host IDs from my range or my pins, and never gives one host ID to two container IDs.
+5. My limit or range is called too small only if no map with my pins would fit, and then I'm told exactly what's needed.
 6. If part of a layer can't be read, the call fails. I never get a map that silently leaves it out.
 7. A scan changes nothing, and never follows a link out of a layer.
+8. Each pin is in its map exactly as I gave it, and no other entry shares a container ID or a host ID with it.
 
 ## Other rules
-- The extents take consecutive host IDs from the start of the range, in the order of their container IDs.
-- Of equally wide gaps, the highest are merged first.
+- `fit_layers` and `fit_ids` pool owners and groups. `fit_rootless` scans once and gives a map for each. One limit applies to each separately, and the two may use the same host IDs.
+- Pins may come in any order. Each is an entry of its own, even if no file has its IDs, and is never joined to a neighbor.
+- The IDs in use that no pin covers get fitted extents, which never reach across or into a pin.
+- The fitted extents take consecutive host IDs from the start of the range, in the order of their container IDs.
+- Of equally wide gaps, the highest are merged first, whichever pins lie between them.
+- The waste is the IDs in fitted extents that aren't in use. Extra IDs are in use, and a pin's IDs are never waste.
+- ID 0 is mapped only if it's found, extra, pinned or in a merged gap.
+- The limit counts entries, and not the length of the map's text.
+- A pin is bad if it's empty, reaches 4294967295 in the container or on the host, shares a container ID or a host ID with another pin of its map, or shares a host ID with its map's range. An empty range has no IDs to share. The error gives one bad pin, by its three numbers, and what's wrong with it.
+- Failures come in this order: bad input, before any scan, with a user pin before a group pin; a layer that can't be read; the user map's limit, and then its range; the group map's limit, and then its range.
+- The least limit that would do takes no account of the range, which may then turn out to be too small.
 - Everything in a layer counts: its own folder, subfolders, links, pipes, devices, whiteouts, mounted disks, and files that a later layer hides. IDs inside ACLs or other extended attributes don't.
 - A layer's own path may be a link, and has to be UTF-8. The names inside it may be any bytes.
 - In an error's path, a byte that isn't UTF-8 appears as the character U+10FE00 plus that byte. If a name really has a character from U+10FE80 to U+10FEFF, each of its bytes appears that way too.
-- No layers, or no IDs, give an empty map. The demo asks for at least one layer.
-- Layers have to stay unchanged during a scan. A listed file that has gone fails the call, but a file or folder that's moved, added or given away meanwhile can go unnoticed.
+- With no IDs in use, a map has only its pins, and may be empty. The library takes an empty list of layers, but the demo's scans ask for at least one.
+- The caller keeps the layers still, readable and with the image's own IDs, and there's no second walk to check. A listed file that has gone fails the call, but a file or folder that's moved, added or given away meanwhile can go unnoticed.
 - The demo prints the map on standard output and the waste on standard error. It exits with 2 for arguments that it can't parse, and with 1 for any other failure.
