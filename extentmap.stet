@@ -144,7 +144,7 @@ export fn fit_ids(ids: Set<Id>, host: HostRange, max_extents: Limit) -> IdMap
   claim never panics
   claim terminates
 
-  cover = spans.cover(ids, max_extents)
+  cover = spans.cover(ids, [], max_extents)
   needed = cover.sum(span => span.size())
   if needed > host.count {
     fail HostRangeTooSmall { needed: u32(needed), available: host.count }
@@ -190,5 +190,5 @@ pub proof fn the_same_ids_get_the_same_map(a: Set<Id>, b: Set<Id>, host: HostRan
   require a == b
   claim if fit_ids(a, host, limit) returns map { fit_ids(b, host, limit) returns map }
 
-  spans.order_is_ignored(a, b, limit)
+  spans.order_is_ignored(a, b, [], limit)
 }

@@ -3,6 +3,9 @@
 // Between each ID and the next is a gap, which is the number of unused IDs there, and may be 0.
 // A gap is either merged, which wastes its IDs, or left open, which starts another span. So n spans
 // allow n - 1 open gaps, and those should be the widest.
+//
+// A wall is a span that the cover mustn't touch. A gap with a wall in it can't be merged, so it
+// counts as wider than any other.
 
 part proofs/smallest, proofs/ties
 
@@ -11,6 +14,9 @@ pub type Id = u32 where it < 0xffff_ffff
 
 // The largest number of entries that a map may have.
 pub type Limit = Size where it >= 1
+
+// The width that stands for a gap with a wall in it. No real gap is this wide.
+const walled: u32 = 0xffff_ffff
 
 // The IDs from `first` to `last`, including both.
 pub data Span { first: Id, last: Id } where first <= last
@@ -34,6 +40,15 @@ pub spec fn is_cover(spans: [Span], ids: Set<Id>, limit: Int) -> Bool {
   spans.size <= limit and every id in ids { is_covered(id, spans) }
 }
 
+// No wall has any of the IDs from `first` to `last`.
+pub spec fn is_clear(first: Int, last: Int, walls: [Span]) -> Bool {
+  every wall in walls { wall.last < first or last < wall.first }
+}
+
+pub spec fn are_clear(spans: [Span], walls: [Span]) -> Bool {
+  every span in spans { is_clear(span.first, span.last, walls) }
+}
+
 // No ID lies between these two, so they're the two sides of a gap.
 pub spec fn are_neighbors(low: Id, high: Id, ids: Set<Id>) -> Bool {
   ids.has(low) and ids.has(high) and low < high and every id in ids { id <= low or high <= id }
@@ -43,10 +58,13 @@ pub spec fn is_merged(low: Id, high: Id, spans: [Span]) -> Bool {
   any span in spans { span.first <= low and high <= span.last }
 }
 
-// A gap that's open isn't empty. Each merged gap is narrower than it, or as wide and higher.
-pub spec fn are_merged_in_order(spans: [Span], ids: Set<Id>) -> Bool {
+// A gap that's open with no wall in it isn't empty. Each merged gap is narrower than it, or as wide
+// and higher.
+pub spec fn are_merged_in_order(spans: [Span], ids: Set<Id>, walls: [Span]) -> Bool {
   every low: Id, high: Id {
-    if are_neighbors(low, high, ids) and not is_merged(low, high, spans) {
+    if are_neighbors(low, high, ids)
+        and is_clear(low, high, walls)
+        and not is_merged(low, high, spans) {
       high - low > 1 and every from: Id, to: Id {
         if are_neighbors(from, to, ids) and is_merged(from, to, spans) {
           to - from < high - low or (to - from == high - low and from > low)
@@ -62,50 +80,82 @@ spec fn is_increasing(sorted: [Id]) -> Bool {
   }
 }
 
-spec fn are_gaps_of(gaps: [u32], sorted: [Id]) -> Bool {
-  gaps.size == sorted.size - 1
-    and every at in 0..gaps.size { gaps[at] == sorted[at + 1] - sorted[at] - 1 }
+spec fn are_gaps_of(gaps: [u32], sorted: [Id], walls: [Span]) -> Bool {
+  gaps.size == sorted.size - 1 and every at in 0..gaps.size {
+    gaps[at]
+      == if is_clear(sorted[at], sorted[at + 1], walls) {
+        sorted[at + 1] - sorted[at] - 1
+      } else {
+        walled
+      }
+  }
 }
 
-// Returns the spans in ascending order. Of gaps that are equally wide, the lowest stay open.
-pub fn cover(ids: Set<Id>, limit: Limit) -> List<Span> {
-  claim is_cover(result, ids, limit) and are_ascending(result)
-  claim are_merged_in_order(result, ids)
+pub fn touches_a_wall(first: Id, last: Id, walls: [Span]) -> Bool {
+  proved require are_ascending(walls)
+  claim result == not is_clear(first, last, walls)
+
+  next = walls.partition_point(wall => wall.last < first)
+  next < walls.size and walls[next].first <= last
+}
+
+// Returns the spans in ascending order. Of gaps that are equally wide, the lowest stay open. If no
+// cover is within the limit, it returns one with as few spans as possible.
+pub fn cover(ids: Set<Id>, walls: [Span], limit: Size) -> List<Span> {
+  proved require are_ascending(walls) and every id in ids { is_clear(id, id, walls) }
+  claim is_cover(result, ids, result.size) and are_clear(result, walls) and are_ascending(result)
+  claim if walls.is_empty() and limit >= 1 { result.size <= limit }
+  claim are_merged_in_order(result, ids, walls)
   claim ids.size <= total_size(result) <= 0xffff_ffff
   claim every rival: List<Span> {
-    if is_cover(rival, ids, limit) { total_size(result) <= total_size(rival) }
+    if is_cover(rival, ids, rival.size) and are_clear(rival, walls) {
+      result.size <= max(limit, rival.size)
+    }
+  }
+
+  claim every rival: List<Span> {
+    if is_cover(rival, ids, limit) and are_clear(rival, walls) {
+      total_size(result) <= total_size(rival)
+    }
   }
 
   var sorted = ids.keys()
   sorted.sort()
   if sorted.is_empty() { return [] }
 
-  gaps = gaps_between(sorted)
-  width = widest_merged(gaps, limit - 1)
+  gaps = gaps_between(sorted, walls)
+  max_spans = max(limit, 1 + gaps.count(gap => gap == walled))
+  width = widest_merged(gaps, max_spans - 1)
 
   // Spans that the wider gaps leave over go to gaps of exactly that width, unless that saves
   // nothing.
-  open_ties = if width == 0 { 0 } else { limit - 1 - gaps.count(gap => gap > width) }
+  open_ties = if width == 0 { 0 } else { max_spans - 1 - gaps.count(gap => gap > width) }
   spans = split(sorted, gaps, width, open_ties)
 
   // Either spans cost nothing, or a rival can't save on their price by having fewer than we do.
-  prove width == 0 or spans.size == limit
+  prove width == 0 or spans.size == max_spans
   prove every rival: List<Span> {
-    if is_cover(rival, ids, limit) { total_size(spans) <= total_size(rival) }
+    if is_cover(rival, ids, limit) and are_clear(rival, walls) {
+      total_size(spans) <= total_size(rival)
+    }
   } by {
-    no_cover_costs_less(sorted, width, rival)
+    no_cover_costs_less(sorted, gaps, walls, width, rival)
   }
 
-  proof open_gaps_are_in_order(ids, sorted, gaps, width, open_ties, spans)
+  proof open_gaps_are_in_order(ids, sorted, gaps, walls, width, open_ties, spans)
 
   spans
 }
 
-fn gaps_between(sorted: [Id]) -> List<u32> {
-  proved require sorted.size > 0 and is_increasing(sorted)
-  claim are_gaps_of(result, sorted)
+fn gaps_between(sorted: [Id], walls: [Span]) -> List<u32> {
+  proved require sorted.size > 0 and is_increasing(sorted) and are_ascending(walls)
+  claim are_gaps_of(result, sorted, walls)
 
-  List.filled_by(sorted.size - 1, at => sorted[at + 1] - sorted[at] - 1)
+  List.filled_by(sorted.size - 1, at => {
+    low = sorted[at]
+    high = sorted[at + 1]
+    if touches_a_wall(low, high, walls) { walled } else { high - low - 1 }
+  })
 }
 
 // Returns the smallest width that at most `max_open` gaps exceed. It's a binary search over the
@@ -125,8 +175,9 @@ fn widest_merged(gaps: [u32], max_open: Size) -> Int {
 
 // Ends a span at each gap that's wider than `width`, and at the first `open_ties` that equal it.
 fn split(sorted: [Id], gaps: [u32], width: Int, open_ties: Int) -> List<Span> {
-  proved require is_increasing(sorted) and are_gaps_of(gaps, sorted)
-  proved require width >= 0 and 0 <= open_ties <= gaps.count(gap => gap == width)
+  proved require is_increasing(sorted) and gaps.size == sorted.size - 1
+  proved require every at, gap in gaps { gap == walled or gap == sorted[at + 1] - sorted[at] - 1 }
+  proved require 0 <= width < walled and 0 <= open_ties <= gaps.count(gap => gap == width)
   claim result.size == 1 + gaps.count(gap => gap > width) + open_ties
   claim are_ascending(result) and every id in sorted { is_covered(id, result) }
   claim every at in 0..gaps.size {
@@ -134,7 +185,7 @@ fn split(sorted: [Id], gaps: [u32], width: Int, open_ties: Int) -> List<Span> {
   }
 
   claim sorted.size <= total_size(result) <= 0xffff_ffff
-  claim total_size(result) + result.size * width == least_cost(sorted, width, sorted.size)
+  claim total_size(result) + result.size * width == least_cost(gaps, width, sorted.size)
 
   var spans = List<Span>(), first = sorted[0], ties_left = open_ties
   for at, gap in gaps {
@@ -142,7 +193,7 @@ fn split(sorted: [Id], gaps: [u32], width: Int, open_ties: Int) -> List<Span> {
     invariant spans.size == gaps[..at].count(done => done > width) + open_ties - ties_left
     invariant at - (sorted[at] - first) <= total_size(spans) <= first
     invariant total_size(spans) + (sorted[at] - first + 1) + (spans.size + 1) * width
-      == least_cost(sorted, width, at + 1)
+      == least_cost(gaps, width, at + 1)
     invariant first <= sorted[at] and every span in spans { span.last < first }
     invariant every done in 0..at {
       (first <= sorted[done] or is_merged(sorted[done], sorted[done + 1], spans))
@@ -162,9 +213,9 @@ fn split(sorted: [Id], gaps: [u32], width: Int, open_ties: Int) -> List<Span> {
 }
 
 // Equal sets may have been filled in different orders.
-pub proof fn order_is_ignored(a: Set<Id>, b: Set<Id>, limit: Limit) {
-  require a == b
-  claim cover(a, limit) == cover(b, limit)
+pub proof fn order_is_ignored(a: Set<Id>, b: Set<Id>, walls: [Span], limit: Size) {
+  require a == b, are_ascending(walls), every id in a { is_clear(id, id, walls) }
+  claim cover(a, walls, limit) == cover(b, walls, limit)
 
   same_members_sorted(a.keys().sorted(), b.keys().sorted(), (x, y) => x < y)
   prove identical(a.keys().sorted(), b.keys().sorted())

@@ -12,18 +12,19 @@ proof fn open_gaps_are_in_order(
   ids: Set<Id>,
   sorted: [Id],
   gaps: [u32],
+  walls: [Span],
   width: Int,
   open_ties: Int,
   spans: [Span],
 ) {
-  require is_increasing(sorted), are_gaps_of(gaps, sorted)
+  require is_increasing(sorted), are_gaps_of(gaps, sorted, walls), width < walled
   require every id: Id { ids.has(id) == sorted.has(id) }
   require width > 0 or (width == 0 and open_ties == 0)
   require every at in 0..gaps.size {
     is_merged(sorted[at], sorted[at + 1], spans) == not stays_open(gaps, at, width, open_ties)
   }
 
-  claim are_merged_in_order(spans, ids)
+  claim are_merged_in_order(spans, ids, walls)
 
   prove every low: Id, high: Id {
     if are_neighbors(low, high, ids) {
