@@ -3,8 +3,11 @@
 must be proved
 must only panic explicitly
 
+part rootless
+
 import io
 import ./layers
+import ./pins as pin_rules { BadPin, Pin }
 import ./spans { Span }
 
 // No export can go round the scan, and what's proved of it, to reach a file.
@@ -21,9 +24,9 @@ pub data HostRange { start: Id, count: u32 }
 pub data Extent { container_start: Id, host_start: Id, count: u32 }
 
 pub data IdMap {
-  // In ascending order, both in the container and on the host.
+  // In the order of their container IDs. Apart from any pins, that's their order on the host too.
   extents: List<Extent>,
-  // How many of the mapped IDs aren't in use.
+  // How many of the mapped IDs aren't in use. A pin's IDs don't count.
   wasted: u32,
 }
 

@@ -1,0 +1,165 @@
+type Triple = (u32, u32, u32)
+
+fn request_of(start: Id, count: u32, pins: [Triple], extra_ids: [Id] = []) -> MapRequest {
+  MapRequest {
+    host: HostRange { start, count },
+    extra_ids: Set.of(extra_ids),
+    pins: pins.map(pin => Pin { container_start: pin.0, host_start: pin.1, count: pin.2 }),
+  }
+}
+
+fn described(map: IdMap) -> Text {
+  entries = map.extents.map(entry => "({entry.container_start}, {entry.host_start}, {entry.count})")
+  "{entries.join(" ")} wastes {map.wasted}"
+}
+
+fn pinned_map(ids: [Id], request: MapRequest, limit: Limit) -> Text {
+  described(fit_pinned_ids(Set.of(ids), request, limit)) catch problem { "{problem}" }
+}
+
+test "no extent reaches across a pin, though that gap is the narrowest" {
+  ids: List<Id> = [0, 999, 1001, 5000]
+  request = request_of(100_000, 65_536, [(1000, 1000, 1)])
+  expect pinned_map(ids, request, 4)
+    == "(0, 100000, 1000) (1000, 1000, 1) (1001, 101000, 1) (5000, 101001, 1) wastes 998"
+  expect pinned_map(ids, request, 3)
+    == "(0, 100000, 1000) (1000, 1000, 1) (1001, 101000, 4000) wastes 4996"
+  expect pinned_map(ids, request, 2) == "the limit is too low: 3 entries needed, 2 allowed"
+}
+
+test "of equal gaps on either side of a pin, the higher is merged" {
+  expect pinned_map([10, 20, 40, 50], request_of(100_000, 65_536, [(30, 7, 1)]), 4)
+    == "(10, 100000, 1) (20, 100001, 1) (30, 7, 1) (40, 100002, 11) wastes 9"
+}
+
+test "pins come in any order, and their IDs take nothing from the range and aren't waste" {
+  expect pinned_map([0, 1, 7, 33, 40], request_of(100_000, 2, [(33, 5003, 1), (0, 5000, 3)]), 4)
+    == "(0, 5000, 3) (7, 100000, 1) (33, 5003, 1) (40, 100001, 1) wastes 0"
+}
+
+test "a map may be just its pins, and each counts against the limit" {
+  expect pinned_map([0], request_of(100_000, 0, [(0, 1000, 1)]), 1) == "(0, 1000, 1) wastes 0"
+  expect pinned_map([], request_of(100_000, 0, [(0, 1000, 1), (1, 1001, 1)]), 1)
+    == "the limit is too low: 2 entries needed, 1 allowed"
+}
+
+test "a pin isn't joined to a neighbor that continues it" {
+  expect pinned_map([5], request_of(100_000, 10, [(4, 99_999, 1)]), 2)
+    == "(4, 99999, 1) (5, 100000, 1) wastes 0"
+}
+
+test "an extra ID is in use, and counts once if it's also found or pinned" {
+  expect pinned_map([5], request_of(100, 10, [(0, 7, 2)], [1, 5, 8]), 2)
+    == "(0, 7, 2) (5, 100, 4) wastes 2"
+}
+
+test "pins and fitted extents can fill every ID between them" {
+  request = request_of(1, 0xffff_fffe, [(0xffff_fffe, 0, 1)])
+  expect pinned_map([0, 0xffff_fffd], request, 2)
+    == "(0, 1, 4294967294) (4294967294, 0, 1) wastes 4294967292"
+}
+
+type SmallId = u32 where it < 24
+type SmallCount = u32 where it < 4
+type SmallLimit = Int where 1 <= it <= 7
+data SmallPin { container_start: SmallId, host_start: SmallId, count: SmallCount }
+type FewPins = List<SmallPin> where it.size <= 4
+
+fn ids_from(start: u32, count: u32) -> List<Id> {
+  List.filled_by(Size(count), at => Id(start + at))
+}
+
+// Follows the ticket's words, one ID at a time: start from the runs, and merge the closest
+// neighbors that have no pin between them. It returns none for bad pins.
+fn plain_map(ids: [Id], request: MapRequest, limit: Limit) -> Text? {
+  var pinned = List<Id>(), taken = ids_from(request.host.start, request.host.count)
+  for pin in request.pins {
+    if pin.count == 0 { return none }
+    pinned.extend(ids_from(pin.container_start, pin.count))
+    taken.extend(ids_from(pin.host_start, pin.count))
+  }
+
+  if Set.of(pinned).size < pinned.size or Set.of(taken).size < taken.size { return none }
+
+  var runs = List<(Id, Id)>(), in_use = 0
+  for id in ids_from(0, 24) {
+    if pinned.has(id) or not (ids.has(id) or request.extra_ids.has(id)) { continue }
+    in_use += 1
+    if runs.last() is some((first, last)) and last + 1 == id {
+      runs[runs.size - 1] = (first, id)
+    } else {
+      runs.push((id, id))
+    }
+  }
+
+  while runs.size + request.pins.size > limit {
+    var closest: Int? = none, narrowest = u32.max_value()
+    for at in 1..runs.size {
+      gap = runs[at].0 - runs[at - 1].1
+      if gap <= narrowest and not pinned.any(id => runs[at - 1].1 < id < runs[at].0) {
+        closest = at
+        narrowest = gap
+      }
+    }
+
+    upper =
+      closest else return "{LimitTooSmall { needed: runs.size + request.pins.size, given: limit }}"
+
+    runs[upper - 1].1 = runs[upper].1
+    _ = runs.remove(upper)
+  }
+
+  var extents = List<Extent>(), needed = u32(0)
+  for id in ids_from(0, 24) {
+    if request.pins.first_where(pin => pin.container_start == id) is some(pin) {
+      extents.push(Extent { container_start: id, host_start: Id(pin.host_start), count: pin.count })
+    }
+
+    if runs.first_where(run => run.0 == id) is some((_, last)) {
+      count = last - id + 1
+      extents.push(Extent {
+        container_start: id,
+        host_start: Id(request.host.start + needed),
+        count,
+      })
+
+      needed += count
+    }
+  }
+
+  if needed > request.host.count {
+    return "{HostRangeTooSmall { needed, available: request.host.count }}"
+  }
+
+  described(IdMap { extents, wasted: u32(needed - in_use) })
+}
+
+test "a pinned map, or its failure, is what merging one pair at a time gives" (
+  found: List<SmallId>,
+  extra: List<SmallId>,
+  drawn_pins: FewPins,
+  start: SmallId,
+  count: SmallId,
+  limit: SmallLimit,
+) {
+  ids = found.map(id => Id(id))
+
+  // Most lists of drawn pins are bad, so each is tried with one more pin at a time, and a bad pin
+  // is taken out again.
+  var request = request_of(Id(start + 12), count, [], extra.map(id => Id(id)))
+  expect plain_map(ids, request, limit) == pinned_map(ids, request, limit)
+  for pin in drawn_pins {
+    request.pins.push(Pin {
+      container_start: pin.container_start,
+      host_start: pin.host_start,
+      count: pin.count,
+    })
+
+    if plain_map(ids, request, limit) is some(answer) {
+      expect pinned_map(ids, request, limit) == answer
+    } else {
+      expect fit_pinned_ids(Set.of(ids), request, limit) fails :bad_pin(_)
+      _ = request.pins.pop()
+    }
+  }
+}
