@@ -110,14 +110,14 @@ export fn fit_layers(folders: [Text], host: HostRange, max_extents: Limit) waits
     fails io.Error | HostRangeTooSmall {
   claim if succeeds {
     any layers.used_ids(scanned) returned ids {
-      scanned == folders and is_best_map(result, ids, host, max_extents)
+      scanned == folders and is_best_map(result, ids.pooled(), host, max_extents)
     }
   }
 
   claim if fails HostRangeTooSmall { needed, available } {
     any layers.used_ids(scanned) returned ids {
       scanned == folders
-        and is_fewest_needed(needed, ids, max_extents)
+        and is_fewest_needed(needed, ids.pooled(), max_extents)
         and needed > host.count
         and available == host.count
     }
@@ -132,7 +132,7 @@ export fn fit_layers(folders: [Text], host: HostRange, max_extents: Limit) waits
   claim never uses files except [files.read]
   claim never panics
 
-  fit_ids(layers.used_ids(folders), host, max_extents)
+  fit_ids(layers.used_ids(folders).pooled(), host, max_extents)
 }
 
 // Returns the map of at most `max_extents` extents that covers `ids` and wastes the fewest host

@@ -8,21 +8,36 @@ import tasks
 import unix { FileInfo }
 import ./spans { Id }
 
-spec fn is_owner(id: Id, metadata: unix.Metadata) -> Bool {
-  id == metadata.user or id == metadata.group
+pub data UsedIds { users: Set<Id>, groups: Set<Id> }
+
+pub fn UsedIds.pooled(take self) -> Set<Id> {
+  claim every id: Id {
+    result.has(id) == ((old @users).has(id) or (old @groups).has(id))
+  }
+
+  (take @users).union(@groups)
 }
 
-// A lookup of a layer's folder, or of an entry below it, has given this ID.
-spec fn was_seen(id: Id) -> Bool {
-  (any file_details.metadata_of<io.Folder>(_) returned metadata { is_owner(id, metadata) })
-    or any file_trees.metadata_of(_) returned some(metadata) { is_owner(id, metadata) }
+// A lookup of a layer's folder, or of an entry below it, has given this owner.
+spec fn was_user_seen(id: Id) -> Bool {
+  (any file_details.metadata_of<io.Folder>(_) returned metadata { id == metadata.user })
+    or any file_trees.metadata_of(_) returned some(metadata) { id == metadata.user }
+}
+
+spec fn was_group_seen(id: Id) -> Bool {
+  (any file_details.metadata_of<io.Folder>(_) returned metadata { id == metadata.group })
+    or any file_trees.metadata_of(_) returned some(metadata) { id == metadata.group }
 }
 
 // Returns the owner and the group of each layer's folder and of everything below it. A layer's own
 // path may be a link, but a link inside a layer counts as itself, and isn't followed.
-pub fn used_ids(layers: [Text]) -> Set<Id> fails io.Error {
+pub fn used_ids(layers: [Text]) -> UsedIds fails io.Error {
   claim if succeeds {
-    every id: Id { result.has(id) == was_seen(id) }
+    every id: Id { result.users.has(id) == was_user_seen(id) }
+  }
+
+  claim if succeeds {
+    every id: Id { result.groups.has(id) == was_group_seen(id) }
   }
 
   // No layer is left out, and no entry's failure is passed over.
@@ -39,7 +54,7 @@ pub fn used_ids(layers: [Text]) -> Set<Id> fails io.Error {
 
   claim never uses files except [add_layer]
 
-  var ids = Set<Id>()
+  var ids = UsedIds { users: Set(), groups: Set() }
 
   // Looking up a file blocks the caller's thread, so a task for each layer would gain nothing.
   for layer in layers { add_layer(edit ids, path_of(layer)) }
@@ -51,9 +66,17 @@ pub fn used_ids(layers: [Text]) -> Set<Id> fails io.Error {
 // stand for themselves, so they have to be escaped.
 fn path_of(layer: Str) -> Path { system.any_path(system.decode_file_name(layer.bytes)) }
 
-fn add_layer(edit ids: Set<Id>, layer: Path) fails io.Error {
+fn add_layer(edit ids: UsedIds, layer: Path) fails io.Error {
   claim if succeeds {
-    every id: Id { ids.has(id) == ((old ids).has(id) or was_seen(id)) }
+    every id: Id {
+      ids.users.has(id) == ((old ids).users.has(id) or was_user_seen(id))
+    }
+  }
+
+  claim if succeeds {
+    every id: Id {
+      ids.groups.has(id) == ((old ids).groups.has(id) or was_group_seen(id))
+    }
   }
 
   // The layer's own folder is both looked up and walked.
@@ -103,9 +126,17 @@ fn add_layer(edit ids: Set<Id>, layer: Path) fails io.Error {
   })
 }
 
-fn add_entry(edit ids: Set<Id>, entry: file_trees.WalkEntry) fails io.Error {
+fn add_entry(edit ids: UsedIds, entry: file_trees.WalkEntry) fails io.Error {
   claim if succeeds {
-    every id: Id { ids.has(id) == ((old ids).has(id) or was_seen(id)) }
+    every id: Id {
+      ids.users.has(id) == ((old ids).users.has(id) or was_user_seen(id))
+    }
+  }
+
+  claim if succeeds {
+    every id: Id {
+      ids.groups.has(id) == ((old ids).groups.has(id) or was_group_seen(id))
+    }
   }
 
   claim if succeeds { entry.event is not :failed(_) }
@@ -125,11 +156,20 @@ fn add_entry(edit ids: Set<Id>, entry: file_trees.WalkEntry) fails io.Error {
   }
 }
 
-fn add_owners(edit ids: Set<Id>, metadata: unix.Metadata) {
-  claim every id: Id { ids.has(id) == ((old ids).has(id) or is_owner(id, metadata)) }
-
-  for number in [metadata.user, metadata.group] {
-    // For a file whose owner isn't a valid ID, the kernel reports its overflow ID instead.
-    ids.add(Id.of(number) else panic("the kernel only reports valid IDs"))
+fn add_owners(edit ids: UsedIds, metadata: unix.Metadata) {
+  claim every id: Id {
+    ids.users.has(id) == ((old ids).users.has(id) or id == metadata.user)
   }
+
+  claim every id: Id {
+    ids.groups.has(id) == ((old ids).groups.has(id) or id == metadata.group)
+  }
+
+  ids.users.add(valid_id(metadata.user))
+  ids.groups.add(valid_id(metadata.group))
+}
+
+// For a file whose owner isn't a valid ID, the kernel reports its overflow ID instead.
+fn valid_id(number: Int) -> Id {
+  Id.of(number) else panic("the kernel only reports valid IDs")
 }

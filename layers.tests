@@ -7,7 +7,7 @@ fn add_file(path: Str, user: Int, group: Int) {
   file_details.chown(system.any_path(path), user, group)
 }
 
-fn scan(layers: [Text]) -> List<Id> { used_ids(layers).keys().sorted() }
+fn scan(layers: [Text]) -> List<Id> { used_ids(layers).pooled().keys().sorted() }
 
 test "owners and groups are pooled from every layer, at any depth" {
   add_file("base/etc/shadow", 0, 42)
@@ -17,6 +17,13 @@ test "owners and groups are pooled from every layer, at any depth" {
   expect scan(["base", "app"]) == [0, 33, 42, 1000, 1001, 0xffff_fffe]
   expect scan(["app", "app/", "./base/../app"]) == [0, 33, 0xffff_fffe]
   expect scan([]).is_empty()
+}
+
+test "owners and groups are kept apart, for the layer's own folder too" {
+  add_file("layer/a", 33, 4)
+  add_file("layer/b", 4, 42)
+  file_details.chown("layer", 1, 2)
+  expect used_ids(["layer"]) == UsedIds { users: Set.of([1, 4, 33]), groups: Set.of([2, 4, 42]) }
 }
 
 test "folders count, including the layer's own" {
@@ -200,6 +207,11 @@ test "a scan of drawn trees finds what was planted, and what a plain walk finds"
   changes = Fs.changes_tried
 
   expect scan(["base", "app"]) == planted
+
+  // Each planted owner comes just before its group.
+  found = used_ids(["base", "app"])
+  expect found.users.keys().sorted() == planted.chunks(2).map(pair => pair[0])
+  expect found.groups.keys().sorted() == planted.chunks(2).map(pair => pair[1])
   expect Fs.changes_tried == changes and Fs.open_count() == 0
   for top in tops { expect scan([top]) == walk_by_paths([top]) }
 }
