@@ -37,6 +37,47 @@ MapProblem is Shown {
   }
 }
 
+pub type MapKind = user | group
+
+// Says which of the two maps can't be made, and why.
+pub data MapError { map: MapKind, problem: MapProblem }
+
+MapError is Shown {
+  fn text(self) -> Text { "{@map.name} map: {@problem}" }
+}
+
+// What to write to a container's uid_map and gid_map.
+pub data RootlessMaps { users: IdMap, groups: IdMap }
+
+// Scans the layer folders once, and fits a map over their owners and another over their groups,
+// each as `fit_pinned_ids` does. It reports a bad pin first, then a layer that can't be examined,
+// then a problem with the user map, and last one with the group map.
+export fn fit_rootless(
+  folders: [Text],
+  users: MapRequest,
+  groups: MapRequest,
+  max_extents: Limit,
+) waits -> RootlessMaps fails io.Error | MapError {
+  refuse_bad_pins(:user, users)
+  refuse_bad_pins(:group, groups)
+
+  ids = layers.used_ids(folders)
+  RootlessMaps {
+    users: fit_one(:user, ids.users, users, max_extents),
+    groups: fit_one(:group, ids.groups, groups, max_extents),
+  }
+}
+
+fn refuse_bad_pins(map: MapKind, request: MapRequest) fails MapError {
+  if pin_rules.find_bad(request.pins, request.host) is some(bad) {
+    fail MapError { map, problem: :bad_pin(bad) }
+  }
+}
+
+fn fit_one(map: MapKind, ids: Set<Id>, request: MapRequest, limit: Limit) -> IdMap fails MapError {
+  fit_pinned_ids(ids, request, limit) catch problem { fail MapError { map, problem } }
+}
+
 // Returns the map of at most `max_extents` entries that has the request's pins, covers `ids` and
 // the extra IDs, and wastes the fewest host IDs.
 export fn fit_pinned_ids(ids: Set<Id>, request: MapRequest, max_extents: Limit) -> IdMap
