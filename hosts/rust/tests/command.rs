@@ -39,6 +39,61 @@ fn prints_the_map_or_how_many_ids_it_needs() {
 }
 
 #[test]
+#[ignore = "needs root"]
+fn prints_the_user_map_or_the_group_map() {
+    let layer = Layer::new("rootless");
+    for (user, group) in [(33, 4), (101, 5), (0, 8), (0, 42)] {
+        layer.add_owned(group.to_string(), user, group);
+    }
+    let users = "100000:65536,pin=0:1000:1,extra=65534";
+    let groups = "200000:65536,pin=0:100:1";
+
+    let map = "0 1000 1\n33 100000 69\n65534 100069 1\n";
+    assert_eq!(
+        fit_map(&["users", users, groups, "3", &layer.path()]),
+        (0, map.into(), "host IDs wasted: 67\n".into())
+    );
+
+    let map = "0 100 1\n4 200000 5\n42 200005 1\n";
+    assert_eq!(
+        fit_map(&["groups", users, groups, "3", &layer.path()]),
+        (0, map.into(), "host IDs wasted: 2\n".into())
+    );
+
+    // A container needs both maps, so neither is printed if the other can't be made.
+    let refusal = "fit-map: group map: too few host IDs: 6 needed, 5 available\n";
+    assert_eq!(
+        fit_map(&["users", users, "200000:5,pin=0:100:1", "3", &layer.path()]),
+        (1, "".into(), refusal.into())
+    );
+}
+
+#[test]
+fn fits_ids_with_no_scan() {
+    let request = "100000:2,pin=33:5003:1,extra=40,pin=0:5000:3,extra=1";
+    let map = "0 5000 3\n7 100000 1\n33 5003 1\n40 100001 1\n";
+    assert_eq!(
+        fit_map(&["ids", request, "4", "0", "7", "33"]),
+        (0, map.into(), "host IDs wasted: 0\n".into())
+    );
+
+    let refusal = "fit-map: the limit is too low: 2 entries needed, 1 allowed\n";
+    assert_eq!(
+        fit_map(&["ids", "100000:0,pin=0:1000:1,pin=1:1001:1", "1"]),
+        (1, "".into(), refusal.into())
+    );
+}
+
+#[test]
+fn names_a_bad_pin_before_a_missing_layer() {
+    let refusal = "fit-map: group map: the pin (0, 1000, 0) is empty\n";
+    assert_eq!(
+        fit_map(&["users", "1:1", "1:1,pin=0:1000:0", "1", "no-such-layer"]),
+        (1, "".into(), refusal.into())
+    );
+}
+
+#[test]
 fn names_a_missing_layer() {
     let refusal = "fit-map: \"no-such-layer\": no such file or folder\n";
     assert_eq!(
@@ -56,6 +111,19 @@ fn malformed_arguments_get_the_usage() {
         "-1:1 1 a",
         "1:4294967296 1 a",
         "1:1 x a",
+        "1:1:1 1 a",
+        "1:1,extra=0 1 a",
+        "users 1:1 1:1 1",
+        "groups 1:1 1 a",
+        "both 1:1 1:1 1 a",
+        "users 1:1,pin=0:5 1:1 1 a",
+        "users 1:1 1:1,pin=0:5:1:1 1 a",
+        "users pin=0:5:1 1:1 1 a",
+        "ids 1:1",
+        "ids 1:1, 1",
+        "ids 1:1,7 1",
+        "ids 1:1,extra=-1 1",
+        "ids 1:1 1 a",
     ] {
         let (code, output, message) = fit_map(&line.split_whitespace().collect::<Vec<_>>());
         assert_eq!((code, output.as_str()), (2, ""), "{line}");

@@ -1,0 +1,92 @@
+//! Calls the functions that take pins, for what the binding adds and for large inputs.
+
+use std::collections::BTreeSet;
+
+use stet_extentmap::stet::{block_on, Error, ErrorKind};
+use stet_extentmap::{
+    fit_pinned_ids, fit_rootless, BadPin, FitRootlessFailure, HostRange, LimitTooSmall, MapError,
+    MapKind, MapProblem, MapRequest, Pin, PinFault, RootlessMaps,
+};
+
+fn request(start: u32, count: u32) -> MapRequest {
+    MapRequest {
+        host: HostRange { start, count },
+        extra_ids: BTreeSet::new(),
+        pins: Vec::new(),
+    }
+}
+
+fn pin(container_start: u32, host_start: u32) -> Pin {
+    Pin {
+        container_start,
+        host_start,
+        count: 1,
+    }
+}
+
+fn fit_missing_layer(
+    users: &MapRequest,
+    groups: &MapRequest,
+    limit: usize,
+) -> Result<RootlessMaps, Error<FitRootlessFailure>> {
+    let layers = ["no-such-layer".into()];
+    block_on(fit_rootless(&layers, users, groups, limit))
+}
+
+#[test]
+fn bad_arguments_are_rejected_before_any_scan() {
+    let good = request(1, 1);
+    let mut reserved = request(1, 1);
+    reserved.extra_ids.insert(u32::MAX);
+
+    for (map, limit) in [(&reserved, 1), (&request(1, u32::MAX), 1), (&good, 0)] {
+        for (users, groups) in [(map, &good), (&good, map)] {
+            match fit_missing_layer(users, groups, limit) {
+                Err(Error::Call(error)) => assert_eq!(error.kind, ErrorKind::InvalidArgument),
+                other => panic!("{other:?}"),
+            }
+        }
+        match fit_pinned_ids(&BTreeSet::new(), map, limit) {
+            Err(Error::Call(error)) => assert_eq!(error.kind, ErrorKind::InvalidArgument),
+            other => panic!("{other:?}"),
+        }
+    }
+}
+
+#[test]
+fn a_pin_that_starts_at_the_reserved_id_is_named_like_any_bad_pin() {
+    for bad in [pin(u32::MAX, 7), pin(7, u32::MAX)] {
+        let mut groups = request(100, 1);
+        groups.pins = vec![pin(0, 0), bad];
+        let expected = MapError {
+            map: MapKind::Group,
+            problem: MapProblem::BadPin(BadPin {
+                pin: bad,
+                fault: PinFault::ReachesReservedId,
+            }),
+        };
+        match fit_missing_layer(&request(1, 1), &groups, 9) {
+            Err(Error::Failed(FitRootlessFailure::MapError(error))) => assert_eq!(error, expected),
+            other => panic!("{other:?}"),
+        }
+    }
+}
+
+#[test]
+fn a_million_ids_fit_around_200_000_pins() {
+    // Of each 10 IDs, the first is pinned and the odd ones are in use. The pins come in reverse.
+    let ids = BTreeSet::from_iter((1..2_000_000).step_by(2));
+    let mut map = request(1_000_000, 1_800_000);
+    map.pins = (0..200_000).rev().map(|at| pin(at * 10, at)).collect();
+
+    let fitted = fit_pinned_ids(&ids, &map, 400_007).unwrap();
+    assert_eq!(fitted.extents.len(), 400_007);
+    assert_eq!(fitted.wasted, 800_000 - 7);
+
+    match fit_pinned_ids(&ids, &map, 340) {
+        Err(Error::Failed(MapProblem::LimitTooSmall(LimitTooSmall { needed, given }))) => {
+            assert_eq!((needed, given), (400_000, 340))
+        }
+        other => panic!("{other:?}"),
+    }
+}
