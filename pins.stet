@@ -31,6 +31,58 @@ BadPin is Shown {
   }
 }
 
+// Two blocks of IDs, each given by its start and its count, have none in common.
+pub spec fn are_apart(start: Int, count: Int, other_start: Int, other_count: Int) -> Bool {
+  count == 0
+    or other_count == 0
+    or start + count <= other_start
+    or other_start + other_count <= start
+}
+
+spec fn are_apart_in_container(a: Pin, b: Pin) -> Bool {
+  are_apart(a.container_start, a.count, b.container_start, b.count)
+}
+
+spec fn are_apart_on_host(a: Pin, b: Pin) -> Bool {
+  are_apart(a.host_start, a.count, b.host_start, b.count)
+}
+
+spec fn reaches_reserved_id(pin: Pin) -> Bool {
+  pin.container_start + pin.count > 0xffff_ffff or pin.host_start + pin.count > 0xffff_ffff
+}
+
+pub spec fn are_good(pins: [Pin], host: HostRange) -> Bool {
+  (every pin in pins {
+    pin.count > 0
+      and not reaches_reserved_id(pin)
+      and are_apart(pin.host_start, pin.count, host.start, host.count)
+  })
+    and every later in 0..pins.size {
+      every earlier in 0..later {
+        are_apart_in_container(pins[earlier], pins[later])
+          and are_apart_on_host(pins[earlier], pins[later])
+      }
+    }
+}
+
+// A pin clashes with an equal one only if it was given twice.
+spec fn has_both(pins: [Pin], a: Pin, b: Pin) -> Bool {
+  pins.has(a) and pins.has(b) and (a != b or pins.count_of(a) >= 2)
+}
+
+// The pin is one of those that were given, and it has the fault that it's blamed for.
+pub spec fn is_really_bad(bad: BadPin, pins: [Pin], host: HostRange) -> Bool {
+  pin = bad.pin
+  pins.has(pin) and match bad.fault {
+    :empty => pin.count == 0
+    :reaches_reserved_id => reaches_reserved_id(pin)
+    :shares_host_id_with_range => not are_apart(pin.host_start, pin.count, host.start, host.count)
+    :shares_container_id(other) =>
+      has_both(pins, other, pin) and not are_apart_in_container(other, pin)
+    :shares_host_id(other) => has_both(pins, other, pin) and not are_apart_on_host(other, pin)
+  }
+}
+
 type Side = container | host
 
 fn Pin.start(self, side: Side) -> Int {
@@ -44,6 +96,9 @@ fn Pin.end(self, side: Side) -> Int { @start(side) + @count }
 
 // Returns what's wrong with one of the pins, or none if a map can have them all beside that range.
 pub fn find_bad(pins: [Pin], host: HostRange) -> BadPin? {
+  claim (result is none) == are_good(pins, host)
+  claim if result is some(bad) { is_really_bad(bad, pins, host) }
+
   for pin in pins {
     if own_fault(pin, host) is some(fault) { return BadPin { pin, fault } }
   }
@@ -68,8 +123,24 @@ fn own_fault(pin: Pin, host: HostRange) -> PinFault? {
 
 // Returns two pins that share an ID on that side, with the lower one first.
 fn find_overlap(pins: [Pin], side: Side) -> (Pin, Pin)? {
+  proved require every pin in pins { pin.count > 0 }
+  claim (result is none) == every later in 0..pins.size {
+    every earlier in 0..later {
+      pins[earlier].end(side) <= pins[later].start(side)
+        or pins[later].end(side) <= pins[earlier].start(side)
+    }
+  }
+
+  claim if result is some((lower, upper)) {
+    has_both(pins, lower, upper) and lower.start(side) <= upper.start(side) < lower.end(side)
+  }
+
   sorted = pins.sorted_by(pin => pin.start(side))
   for at in 1..sorted.size {
+    invariant every later in 0..min(at, sorted.size) {
+      every earlier in 0..later { sorted[earlier].end(side) <= sorted[later].start(side) }
+    }
+
     if sorted[at].start(side) < sorted[at - 1].end(side) { return (sorted[at - 1], sorted[at]) }
   }
 

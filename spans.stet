@@ -7,7 +7,7 @@
 // A wall is a span that the cover mustn't touch. A gap with a wall in it can't be merged, so it
 // counts as wider than any other.
 
-part proofs/smallest, proofs/ties
+part proofs/fewest, proofs/smallest, proofs/ties
 
 // A user or group ID. The kernel reserves the largest u32 to mean "no ID", and refuses to map it.
 pub type Id = u32 where it < 0xffff_ffff
@@ -142,6 +142,15 @@ pub fn cover(ids: Set<Id>, walls: [Span], limit: Size) -> List<Span> {
     no_cover_costs_less(sorted, gaps, walls, width, rival)
   }
 
+  prove every rival: List<Span> {
+    if is_cover(rival, ids, rival.size) and are_clear(rival, walls) {
+      spans.size <= max(limit, rival.size)
+    }
+  } by {
+    each_wall_costs_a_span(sorted, gaps, walls, gaps.size, rival)
+  }
+
+  proof open_walled_gaps_keep_spans_clear(sorted, gaps, walls, spans)
   proof open_gaps_are_in_order(ids, sorted, gaps, walls, width, open_ties, spans)
 
   spans
@@ -184,6 +193,7 @@ fn split(sorted: [Id], gaps: [u32], width: Int, open_ties: Int) -> List<Span> {
     is_merged(sorted[at], sorted[at + 1], result) == not stays_open(gaps, at, width, open_ties)
   }
 
+  claim every span in result { sorted.has(span.first) and sorted.has(span.last) }
   claim sorted.size <= total_size(result) <= 0xffff_ffff
   claim total_size(result) + result.size * width == least_cost(gaps, width, sorted.size)
 
