@@ -3,7 +3,7 @@
 must be proved
 must only panic explicitly
 
-part rootless
+part rootless, proofs/entries
 
 import io
 import ./layers

@@ -49,6 +49,135 @@ MapError is Shown {
 // What to write to a container's uid_map and gid_map.
 pub data RootlessMaps { users: IdMap, groups: IdMap }
 
+spec fn is_entry_for(extent: Extent, pin: Pin) -> Bool {
+  extent.container_start == pin.container_start
+    and extent.host_start == pin.host_start
+    and extent.count == pin.count
+}
+
+spec fn is_pinned(extent: Extent, pins: [Pin]) -> Bool {
+  any pin in pins { is_entry_for(extent, pin) }
+}
+
+spec fn fitted_in(extents: [Extent], pins: [Pin]) -> [Extent] {
+  extents.filter(extent => not is_pinned(extent, pins))
+}
+
+// No pin has any of the container IDs from `first` to `last`.
+spec fn avoids_pins(first: Int, last: Int, pins: [Pin]) -> Bool {
+  every pin in pins {
+    pin.container_start + pin.count <= first or last < pin.container_start
+  }
+}
+
+// `unpinned` has just the IDs that are in use and that no pin covers.
+spec fn are_unpinned(unpinned: Set<Id>, ids: Set<Id>, request: MapRequest) -> Bool {
+  every id: Id {
+    unpinned.has(id)
+      == ((ids.has(id) or request.extra_ids.has(id)) and avoids_pins(id, id, request.pins))
+  }
+}
+
+// These spans and the pins together make a map that's within the limit.
+spec fn completes_pins(cover: [Span], unpinned: Set<Id>, pins: [Pin], limit: Int) -> Bool {
+  spans.is_cover(cover, unpinned, limit - pins.size)
+    and every span in cover { avoids_pins(span.first, span.last, pins) }
+}
+
+// Some map with the pins takes `count` IDs from the range, and none within the limit takes fewer.
+spec fn is_fewest_beside_pins(count: Int, unpinned: Set<Id>, pins: [Pin], limit: Int) -> Bool {
+  (any cover: List<Span> {
+    completes_pins(cover, unpinned, pins, limit) and spans.total_size(cover) == count
+  })
+    and every cover: List<Span> {
+      if completes_pins(cover, unpinned, pins, limit) { count <= spans.total_size(cover) }
+    }
+}
+
+spec fn is_least_limit(limit: Int, unpinned: Set<Id>, pins: [Pin]) -> Bool {
+  (any cover: List<Span> { completes_pins(cover, unpinned, pins, limit) })
+    and every cover: List<Span> { not completes_pins(cover, unpinned, pins, limit - 1) }
+}
+
+// As `are_merged_in_order`, except that a gap with a pin in it may be open however narrow it is.
+spec fn are_merged_around_pins(fitted: [Extent], unpinned: Set<Id>, pins: [Pin]) -> Bool {
+  every low: Id, high: Id {
+    if spans.are_neighbors(low, high, unpinned)
+        and avoids_pins(low, high, pins)
+        and not share_an_extent(low, high, fitted) {
+      high - low > 1 and every from: Id, to: Id {
+        if spans.are_neighbors(from, to, unpinned) and share_an_extent(from, to, fitted) {
+          high - low > to - from or (high - low == to - from and low < from)
+        }
+      }
+    }
+  }
+}
+
+// The entries go up in the container, and no two share an ID there or on the host.
+spec fn are_sorted_and_share_nothing(extents: [Extent]) -> Bool {
+  every later in 0..extents.size {
+    every earlier in 0..later {
+      extents[earlier].container_start + extents[earlier].count <= extents[later].container_start
+        and pin_rules.are_apart(
+          extents[earlier].host_start,
+          extents[earlier].count,
+          extents[later].host_start,
+          extents[later].count,
+        )
+    }
+  }
+}
+
+spec fn is_best_pinned_map(map: IdMap, ids: Set<Id>, request: MapRequest, limit: Int) -> Bool {
+  fitted = fitted_in(map.extents, request.pins)
+  pin_rules.are_good(request.pins, request.host)
+    and (every pin in request.pins {
+      any extent in map.extents { is_entry_for(extent, pin) }
+    })
+    and (every id: Id {
+      if ids.has(id) or request.extra_ids.has(id) {
+        map.extents.count(extent => is_inside(id, extent)) == 1
+      }
+    })
+    and are_sorted_and_share_nothing(map.extents)
+    and map.extents.size <= limit
+    and are_packed_from(request.host.start, fitted)
+    and (every extent in fitted { is_allowed(extent, request.host) })
+    and any unpinned: Set<Id> {
+      are_unpinned(unpinned, ids, request)
+        and is_fewest_beside_pins(mapped_count(fitted), unpinned, request.pins, limit)
+        and are_merged_around_pins(fitted, unpinned, request.pins)
+        and map.wasted == mapped_count(fitted) - unpinned.size
+    }
+}
+
+// The problem is real, its numbers are exact, and none that should come before it applies.
+spec fn is_first_problem(
+  problem: MapProblem,
+  ids: Set<Id>,
+  request: MapRequest,
+  limit: Int,
+) -> Bool {
+  match problem {
+    :bad_pin(bad) => pin_rules.is_really_bad(bad, request.pins, request.host)
+    :limit_too_small(error) => pin_rules.are_good(request.pins, request.host)
+      and error.needed > limit
+      and error.given == limit
+      and any unpinned: Set<Id> {
+        are_unpinned(unpinned, ids, request)
+          and is_least_limit(error.needed, unpinned, request.pins)
+      }
+    :host_range_too_small(error) => pin_rules.are_good(request.pins, request.host)
+      and error.needed > request.host.count
+      and error.available == request.host.count
+      and any unpinned: Set<Id> {
+        are_unpinned(unpinned, ids, request)
+          and is_fewest_beside_pins(error.needed, unpinned, request.pins, limit)
+      }
+  }
+}
+
 // Scans the layer folders once, and fits a map over their owners and another over their groups,
 // each as `fit_pinned_ids` does. It reports a bad pin first, then a layer that can't be examined,
 // then a problem with the user map, and last one with the group map.
@@ -82,10 +211,15 @@ fn fit_one(map: MapKind, ids: Set<Id>, request: MapRequest, limit: Limit) -> IdM
 // the extra IDs, and wastes the fewest host IDs.
 export fn fit_pinned_ids(ids: Set<Id>, request: MapRequest, max_extents: Limit) -> IdMap
     fails MapProblem {
+  claim if succeeds { is_best_pinned_map(result, ids, request, max_extents) }
+  claim if fails MapProblem(problem) { is_first_problem(problem, ids, request, max_extents) }
+  claim never panics
+  claim terminates
+
   if pin_rules.find_bad(request.pins, request.host) is some(bad) { fail :bad_pin(bad) }
 
-  walls = walls_of(request.pins)
-  unpinned = unpinned_ids(ids.union(request.extra_ids), walls)
+  walls = walls_of(request)
+  unpinned = unpinned_ids(ids, request, walls)
   cover = spans.cover(unpinned, walls, max(max_extents - walls.size, 0))
 
   entries = walls.size + cover.size
@@ -101,31 +235,82 @@ export fn fit_pinned_ids(ids: Set<Id>, request: MapRequest, max_extents: Limit) 
     })
   }
 
-  IdMap {
-    extents: with_pins(place(cover, request.host.start), request.pins),
-    wasted: u32(needed - unpinned.size),
+  fitted = place(cover, request.host.start)
+  extents = with_pins(fitted, request)
+  prove every id: Id {
+    if ids.has(id) or request.extra_ids.has(id) {
+      extents.count(extent => is_inside(id, extent)) == 1
+    }
+  } by {
+    prove if unpinned.has(id) {
+      any extent in fitted { is_inside(id, extent) }
+    }
+
+    prove any extent in extents { is_inside(id, extent) }
+    inside_just_one(id, extents)
+  }
+
+  prove is_fewest_beside_pins(needed, unpinned, request.pins, max_extents)
+  prove are_merged_around_pins(fitted, unpinned, request.pins)
+
+  IdMap { extents, wasted: u32(needed - unpinned.size) }
+}
+
+spec fn are_walls_of(walls: [Span], pins: [Pin]) -> Bool {
+  walls.size == pins.size and spans.are_ascending(walls) and every first: Id, last: Id {
+    spans.is_clear(first, last, walls) == avoids_pins(first, last, pins)
   }
 }
 
 // Returns the pins' container IDs, in ascending order.
-fn walls_of(pins: [Pin]) -> List<Span> {
-  pins.sorted_by(pin => pin.container_start).map(pin => Span {
+fn walls_of(request: MapRequest) -> List<Span> {
+  proved require pin_rules.are_good(request.pins, request.host)
+  claim are_walls_of(result, request.pins)
+
+  request.pins.sorted_by(pin => pin.container_start).map(pin => Span {
     first: Id(pin.container_start),
     last: Id(pin.container_start + pin.count - 1),
   })
 }
 
-fn unpinned_ids(take ids: Set<Id>, walls: [Span]) -> Set<Id> {
-  ids.retain(id => not spans.touches_a_wall(id, id, walls))
-  ids
+fn unpinned_ids(ids: Set<Id>, request: MapRequest, walls: [Span]) -> Set<Id> {
+  proved require are_walls_of(walls, request.pins)
+  claim are_unpinned(result, ids, request)
+
+  var unpinned = Set<Id>()
+  for id in ids.union(request.extra_ids) {
+    if not spans.touches_a_wall(id, id, walls) { unpinned.add(id) }
+  }
+
+  unpinned
 }
 
-fn with_pins(fitted: [Extent], pins: [Pin]) -> List<Extent> {
-  pinned = pins.map(pin => Extent {
+fn with_pins(fitted: [Extent], request: MapRequest) -> List<Extent> {
+  proved require pin_rules.are_good(request.pins, request.host) and are_sorted_and_apart(fitted)
+  proved require every extent in fitted {
+    is_allowed(extent, request.host)
+      and avoids_pins(
+        extent.container_start,
+        extent.container_start + extent.count - 1,
+        request.pins,
+      )
+  }
+
+  claim result.size == fitted.size + request.pins.size and are_sorted_and_share_nothing(result)
+  claim every pin in request.pins {
+    any extent in result { is_entry_for(extent, pin) }
+  }
+
+  claim identical(fitted_in(result, request.pins), fitted)
+
+  pinned = request.pins.map(pin => Extent {
     container_start: Id(pin.container_start),
     host_start: Id(pin.host_start),
     count: pin.count,
   })
 
-  (fitted + pinned).sorted_by(extent => extent.container_start)
+  spec pin_entries = pinned
+  extents = (fitted + pinned).sorted_by(extent => extent.container_start)
+  proof fitted_keep_their_order(extents, fitted, pin_entries, request.pins)
+  extents
 }
