@@ -3,7 +3,7 @@
 must be proved
 must only panic explicitly
 
-part rootless, proofs/entries
+part rootless, proofs/entries, proofs/pin_order
 
 import io
 import ./layers

@@ -53,6 +53,7 @@ pub fn used_ids(layers: [Text]) -> UsedIds fails io.Error {
   }
 
   claim never uses files except [add_layer]
+  claim never panics
 
   var ids = UsedIds { users: Set(), groups: Set() }
 

@@ -187,6 +187,46 @@ export fn fit_rootless(
   groups: MapRequest,
   max_extents: Limit,
 ) waits -> RootlessMaps fails io.Error | MapError {
+  claim if succeeds {
+    any layers.used_ids(scanned) returned ids {
+      scanned == folders
+        and is_best_pinned_map(result.users, ids.users, users, max_extents)
+        and is_best_pinned_map(result.groups, ids.groups, groups, max_extents)
+    }
+  }
+
+  claim before layers.used_ids(_) {
+    pin_rules.are_good(users.pins, users.host) and pin_rules.are_good(groups.pins, groups.host)
+  }
+
+  claim if fails MapError { map, problem: :bad_pin(bad) } {
+    match map {
+      :user => pin_rules.is_really_bad(bad, users.pins, users.host)
+      :group => pin_rules.is_really_bad(bad, groups.pins, groups.host)
+        and pin_rules.are_good(users.pins, users.host)
+    }
+  }
+
+  // Any other problem follows a good scan, and the group map is blamed only if a user map can be
+  // made.
+  claim if fails MapError { map, problem } and problem is not :bad_pin(_) {
+    any layers.used_ids(scanned) returned ids {
+      scanned == folders and match map {
+        :user => is_first_problem(problem, ids.users, users, max_extents)
+        :group => is_first_problem(problem, ids.groups, groups, max_extents)
+          and any user_map: IdMap { is_best_pinned_map(user_map, ids.users, users, max_extents) }
+      }
+    }
+  }
+
+  claim if fails io.Error(error) {
+    any layers.used_ids(scanned) failed cause { scanned == folders and cause == error }
+  }
+
+  claim layers.used_ids.calls.size <= 1
+  claim never uses files except [files.read]
+  claim never panics
+
   refuse_bad_pins(:user, users)
   refuse_bad_pins(:group, groups)
 
@@ -266,6 +306,11 @@ spec fn are_walls_of(walls: [Span], pins: [Pin]) -> Bool {
 fn walls_of(request: MapRequest) -> List<Span> {
   proved require pin_rules.are_good(request.pins, request.host)
   claim are_walls_of(result, request.pins)
+  claim every wall: Span {
+    result.has(wall) == any pin in request.pins {
+      wall.first == pin.container_start and wall.size() == pin.count
+    }
+  }
 
   request.pins.sorted_by(pin => pin.container_start).map(pin => Span {
     first: Id(pin.container_start),
@@ -276,6 +321,8 @@ fn walls_of(request: MapRequest) -> List<Span> {
 fn unpinned_ids(ids: Set<Id>, request: MapRequest, walls: [Span]) -> Set<Id> {
   proved require are_walls_of(walls, request.pins)
   claim are_unpinned(result, ids, request)
+  claim terminates
+  claim never panics
 
   var unpinned = Set<Id>()
   for id in ids.union(request.extra_ids) {
@@ -285,9 +332,9 @@ fn unpinned_ids(ids: Set<Id>, request: MapRequest, walls: [Span]) -> Set<Id> {
   unpinned
 }
 
-fn with_pins(fitted: [Extent], request: MapRequest) -> List<Extent> {
-  proved require pin_rules.are_good(request.pins, request.host) and are_sorted_and_apart(fitted)
-  proved require every extent in fitted {
+// The extents keep to the range, and clash with neither each other nor the pins.
+spec fn have_room(fitted: [Extent], request: MapRequest) -> Bool {
+  are_sorted_and_apart(fitted) and every extent in fitted {
     is_allowed(extent, request.host)
       and avoids_pins(
         extent.container_start,
@@ -295,13 +342,21 @@ fn with_pins(fitted: [Extent], request: MapRequest) -> List<Extent> {
         request.pins,
       )
   }
+}
 
+fn with_pins(fitted: [Extent], request: MapRequest) -> List<Extent> {
+  proved require pin_rules.are_good(request.pins, request.host) and have_room(fitted, request)
   claim result.size == fitted.size + request.pins.size and are_sorted_and_share_nothing(result)
   claim every pin in request.pins {
     any extent in result { is_entry_for(extent, pin) }
   }
 
   claim identical(fitted_in(result, request.pins), fitted)
+  claim terminates
+  claim never panics
+  claim every extent: Extent {
+    result.has(extent) == (fitted.has(extent) or is_pinned(extent, request.pins))
+  }
 
   pinned = request.pins.map(pin => Extent {
     container_start: Id(pin.container_start),
@@ -313,4 +368,32 @@ fn with_pins(fitted: [Extent], request: MapRequest) -> List<Extent> {
   extents = (fitted + pinned).sorted_by(extent => extent.container_start)
   proof fitted_keep_their_order(extents, fitted, pin_entries, request.pins)
   extents
+}
+
+// As for a pooled map, the order in which the IDs were found mustn't matter, and nor must the
+// pins'.
+pub proof fn the_same_request_gets_the_same_map(
+  ids: Set<Id>,
+  same_ids: Set<Id>,
+  request: MapRequest,
+  same: MapRequest,
+  limit: Limit,
+) {
+  require ids == same_ids, request.host == same.host, request.extra_ids == same.extra_ids
+  require is_permutation(request.pins, same.pins)
+  claim if fit_pinned_ids(ids, request, limit) returns map {
+    fit_pinned_ids(same_ids, same, limit) returns map
+  }
+
+  if fit_pinned_ids(ids, request, limit) returns _ {
+    prove pin_rules.are_good(request.pins, request.host)
+    pin_order_is_ignored(request, same)
+    walls = walls_of(request)
+    room = max(limit - walls.size, 0)
+    unpinned = unpinned_ids(ids, request, walls)
+    same_unpinned = unpinned_ids(same_ids, same, walls)
+    unpinned_ids_agree(unpinned, same_unpinned, ids, same_ids, request, same)
+    spans.order_is_ignored(unpinned, same_unpinned, walls, room)
+    entries_agree(place(spans.cover(unpinned, walls, room), request.host.start), request, same)
+  }
 }

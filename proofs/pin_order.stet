@@ -1,0 +1,58 @@
+// Why no step of a fit depends on the order of the pins.
+
+part of extentmap
+
+proof fn pin_order_is_ignored(request: MapRequest, same: MapRequest) {
+  require pin_rules.are_good(request.pins, request.host)
+  require request.host == same.host, is_permutation(request.pins, same.pins)
+  claim pin_rules.are_good(same.pins, same.host)
+  claim identical(walls_of(request), walls_of(same))
+
+  prove pin_rules.are_good(same.pins, same.host)
+
+  same_members_sorted(walls_of(request), walls_of(same), (a, b) => a.last < b.first)
+}
+
+proof fn unpinned_ids_agree(
+  a: Set<Id>,
+  b: Set<Id>,
+  ids: Set<Id>,
+  same_ids: Set<Id>,
+  request: MapRequest,
+  same: MapRequest,
+) {
+  require ids == same_ids,
+    request.extra_ids == same.extra_ids,
+    is_permutation(request.pins, same.pins)
+  require are_unpinned(a, ids, request), are_unpinned(b, same_ids, same)
+  claim a == b
+
+  prove every id: Id {
+    avoids_pins(id, id, request.pins) == avoids_pins(id, id, same.pins)
+  }
+
+  prove every id: Id { ids.has(id) == same_ids.has(id) }
+  prove every id: Id { request.extra_ids.has(id) == same.extra_ids.has(id) }
+  prove every id: Id { a.has(id) == b.has(id) }
+
+  pigeonhole(a.keys(), id => id, b.keys())
+  pigeonhole(b.keys(), id => id, a.keys())
+}
+
+proof fn entries_agree(fitted: [Extent], request: MapRequest, same: MapRequest) {
+  require pin_rules.are_good(request.pins, request.host), pin_rules.are_good(same.pins, same.host)
+  require request.host == same.host, is_permutation(request.pins, same.pins)
+  require have_room(fitted, request)
+  claim identical(with_pins(fitted, request), with_pins(fitted, same))
+
+  prove have_room(fitted, same)
+  prove every extent: Extent {
+    is_pinned(extent, request.pins) == is_pinned(extent, same.pins)
+  }
+
+  same_members_sorted(
+    with_pins(fitted, request),
+    with_pins(fitted, same),
+    (a, b) => a.container_start + a.count <= b.container_start,
+  )
+}
