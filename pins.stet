@@ -137,6 +137,7 @@ fn find_overlap(pins: [Pin], side: Side) -> (Pin, Pin)? {
 
   sorted = pins.sorted_by(pin => pin.start(side))
   for at in 1..sorted.size {
+    // No pin is empty, so if each so far ends before the next starts, they're all apart.
     invariant every later in 0..min(at, sorted.size) {
       every earlier in 0..later { sorted[earlier].end(side) <= sorted[later].start(side) }
     }

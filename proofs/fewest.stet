@@ -10,18 +10,7 @@ proof fn each_wall_costs_a_span(sorted: [Id], gaps: [u32], walls: [Span], at: In
 
   prove is_covered(sorted[at], spans)
 
-  if at > 0 {
-    each_wall_costs_a_span(sorted, gaps, walls, at - 1, spans)
-    more_spans_start_below(spans, sorted[at - 1], sorted[at])
-  }
-}
-
-proof fn more_spans_start_below(spans: [Span], low: Int, high: Int) {
-  require low <= high
-  claim spans.count(span => span.first <= low) + Int(any span in spans { low < span.first <= high })
-    <= spans.count(span => span.first <= high)
-
-  if spans.size > 0 { more_spans_start_below(spans[..spans.size - 1], low, high) }
+  if at > 0 { each_wall_costs_a_span(sorted, gaps, walls, at - 1, spans) }
 }
 
 proof fn open_walled_gaps_keep_spans_clear(
@@ -42,21 +31,6 @@ proof fn open_walled_gaps_keep_spans_clear(
   prove every span in spans { is_clear(span.first, span.last, walls) } by {
     prove every at in 0..sorted.size {
       if span.first <= sorted[at] <= span.last { is_clear(span.first, sorted[at], walls) }
-    } by {
-      clear_up_to(sorted, gaps, walls, span, at)
     }
   }
-}
-
-proof fn clear_up_to(sorted: [Id], gaps: [u32], walls: [Span], span: Span, at: Int) {
-  require is_increasing(sorted), are_gaps_of(gaps, sorted, walls), 0 <= at < sorted.size
-  require sorted.has(span.first), is_clear(span.first, span.first, walls)
-  require every below, gap in gaps {
-    if gap == walled { sorted[below] < span.first or span.last < sorted[below + 1] }
-  }
-
-  require span.first <= sorted[at] <= span.last
-  claim is_clear(span.first, sorted[at], walls)
-
-  if span.first < sorted[at] { clear_up_to(sorted, gaps, walls, span, at - 1) }
 }

@@ -8,8 +8,6 @@ proof fn pin_order_is_ignored(request: MapRequest, same: MapRequest) {
   claim pin_rules.are_good(same.pins, same.host)
   claim identical(walls_of(request), walls_of(same))
 
-  prove pin_rules.are_good(same.pins, same.host)
-
   same_members_sorted(walls_of(request), walls_of(same), (a, b) => a.last < b.first)
 }
 
@@ -27,16 +25,7 @@ proof fn unpinned_ids_agree(
   require are_unpinned(a, ids, request), are_unpinned(b, same_ids, same)
   claim a == b
 
-  prove every id: Id {
-    avoids_pins(id, id, request.pins) == avoids_pins(id, id, same.pins)
-  }
-
   prove every id: Id { ids.has(id) == same_ids.has(id) }
-  prove every id: Id { request.extra_ids.has(id) == same.extra_ids.has(id) }
-  prove every id: Id { a.has(id) == b.has(id) }
-
-  pigeonhole(a.keys(), id => id, b.keys())
-  pigeonhole(b.keys(), id => id, a.keys())
 }
 
 proof fn entries_agree(fitted: [Extent], request: MapRequest, same: MapRequest) {
@@ -44,11 +33,6 @@ proof fn entries_agree(fitted: [Extent], request: MapRequest, same: MapRequest) 
   require request.host == same.host, is_permutation(request.pins, same.pins)
   require have_room(fitted, request)
   claim identical(with_pins(fitted, request), with_pins(fitted, same))
-
-  prove have_room(fitted, same)
-  prove every extent: Extent {
-    is_pinned(extent, request.pins) == is_pinned(extent, same.pins)
-  }
 
   same_members_sorted(
     with_pins(fitted, request),
