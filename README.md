@@ -1,6 +1,6 @@
 # extentmap
 
-A library for Rust programs that run containers without root. It scans image layer folders for the owners and groups that their files have, and fits a short ID map that covers them all. If there are more runs of IDs than the map may have entries, it merges across the smallest gaps, which wastes the fewest host IDs.
+A library for Rust programs that run containers without root. It scans image layer folders for the owners and groups that their files have, and fits a short ID map that covers them all. If there are more runs of IDs than the map may have entries, it merges across the smallest gaps, which wastes the fewest host IDs. It can fit one pooled map, or a user map and a group map around entries that you pin.
 
 ## Use it
 Build the crate, and add `stet_extentmap = { path = "dist/rust" }` to your dependencies:
@@ -29,6 +29,35 @@ fn main() -> Result<(), stet::BoxError> {
 
 Both fail with `HostRangeTooSmall { needed, available }` if no map fits. `fit_layers` also fails with an `IoError` that names the path, if part of a layer can't be examined.
 
+### Two maps, with pins
+A pin is an entry that you dictate, such as the container's root mapped to your own ID. Extra IDs count as in use whether or not a file has them.
+
+```rust
+let users = MapRequest {
+    host: HostRange { start: 100_000, count: 65_536 },
+    extra_ids: [65_534].into(),
+    pins: vec![Pin { container_start: 0, host_start: 1000, count: 1 }],
+};
+let groups = MapRequest {
+    host: HostRange { start: 200_000, count: 65_536 },
+    extra_ids: [].into(),
+    pins: vec![Pin { container_start: 0, host_start: 100, count: 1 }],
+};
+let maps = fit_rootless(&layers, &users, &groups, 340).await?;
+// maps.users is for uid_map, and maps.groups for gid_map.
+```
+
+- `fit_rootless(folders, users, groups, max_extents)` scans once, as `fit_layers` does, and fits one map over the owners and another over the groups. The limit applies to each separately, and counts its pins.
+- `fit_pinned_ids(ids, request, max_extents)` fits one such map over IDs that you already have.
+
+`fit_pinned_ids` fails with a `MapProblem`, which is the first of these that applies:
+- `BadPin { pin, fault }`: a pin is empty, reaches ID 4294967295, shares a container ID or a host ID with another pin, or shares a host ID with the range.
+- `LimitTooSmall { needed, given }`: every map with these pins has at least `needed` entries. The range may still be too small at that limit.
+- `HostRangeTooSmall { needed, available }`: the fitted extents need more IDs than the range has. The pins take none of them.
+
+`fit_rootless` fails with a `MapError { map, problem }`, which says which map the problem is about, or with an `IoError`. It reports a bad pin before any scan, then a layer that can't be read, then the user map, and last the group map.
+
+### For every call
 Scan from outside the container's user namespace, since inside one the kernel reports each unmapped owner as 65534. The layers have to have the image's own IDs on disk, and not ones that an earlier map has shifted.
 
 Linux takes up to 340 entries, but only if their text is shorter than a page, usually 4,096 bytes. The library doesn't check that. If the kernel refuses a long map, pass a lower limit: 124 entries always fit.
@@ -38,10 +67,19 @@ hosts/rust is a small command that prints the map as `uid_map` lines. Its argume
 
     cargo run --quiet --manifest-path hosts/rust/Cargo.toml -- 100000:65536 5 /usr/share
 
-On one machine, it took 4 s and 60 MB for a million files with two million different IDs.
+Two more forms take pins and extra IDs. The first fits both maps, and prints the one that you name. It prints nothing unless both can be made. The second fits the IDs that you list, with no scan:
+
+    fit-map users|groups USER_MAP GROUP_MAP MAX_EXTENTS LAYER...
+    fit-map ids MAP MAX_EXTENTS [ID...]
+
+Each map is its host range, and then any number of `,pin=CONTAINER_START:HOST_START:COUNT` and `,extra=ID`:
+
+    fit-map users 100000:65536,pin=0:1000:1,extra=65534 200000:65536,pin=0:100:1 5 /usr/share
+
+On one machine, a million files with two million different IDs took 3 s. That used 65 MB for a pooled map, and 85 MB for two maps with 150 pins each.
 
 ## What's proved
-### The map
+### A pooled map
 For any set of IDs, whether you pass it or the scan found it:
 - Every ID falls inside exactly one extent.
 - The extents are sorted, never overlap, and are no more numerous than the limit.
@@ -53,14 +91,30 @@ For any set of IDs, whether you pass it or the scan found it:
 - `HostRangeTooSmall` comes only if no map within the limit fits, and `needed` is exactly the size of the smallest one.
 - Fitting always ends, and never overflows or panics, provided that memory doesn't run out.
 
+### A map with pins
+For any IDs, whether you pass them or the scan found them, and any extra IDs and pins:
+- Each pin is in the map exactly as you gave it. No two entries share a container ID or a host ID.
+- Every ID in use falls inside exactly one entry.
+- The entries are sorted by container ID, and are no more numerous than the limit.
+- The fitted extents take consecutive host IDs from the start of the range, in the order of their container IDs, and stay inside it. No entry is empty or reaches the reserved ID.
+- No map with your pins, within the limit, wastes fewer IDs, and `wasted` is exactly the number of IDs in fitted extents that aren't in use.
+- Gaps with no pin in them are merged in the same order as in a pooled map.
+- The same IDs, request and limit always give the same map, whatever the order of the IDs or the pins.
+- `BadPin` comes exactly when a pin is bad. It names one of your pins, and a fault that this pin really has.
+- `LimitTooSmall` comes only if no map with your pins is within the limit, and `needed` is exactly the least limit that has one.
+- `HostRangeTooSmall` comes only if there are such maps and none fits the range, and `needed` is exactly what the smallest takes from it.
+- Fitting always ends, and never overflows or panics, provided that memory doesn't run out.
+
+`fit_rootless` fits the user map over the scan's owners, and the group map over its groups. Its failures come in the order that's given above, and a `MapError` names the map that it's about.
+
 ### The scan
-`fit_layers` scans once. It fails with an `IoError` exactly when that scan fails, and the error is the scan's own. It never panics, provided that memory doesn't run out and that the system reports valid IDs.
+`fit_layers` scans once. `fit_rootless` scans once if all the pins are good, and otherwise not at all. Each fails with an `IoError` exactly when its scan fails, and the error is the scan's own. Neither panics, provided that memory doesn't run out and that the system reports valid IDs.
 
 If a scan succeeds:
 - It has looked up each layer's own folder, and walked it with the walk in Stet's standard library.
 - It has looked up every entry that the walk reported, of whatever kind, and never told the walk to skip a folder or to stop.
 - The walk reported no failure, and none of those lookups failed or found its file gone.
-- It returns exactly the owners and groups that those lookups gave. None is dropped, and none is added.
+- It returns exactly the owners and the groups that those lookups gave. None is dropped, none is added, and an owner is never taken for a group, or a group for an owner.
 
 Any scan, even one that fails, opens only the layers by their paths. It reaches all else from an open folder, by calls that follow no link. The compiler also checks that the library only reads files. The system may still update a folder's access time when it's listed.
 
@@ -75,8 +129,8 @@ Any scan, even one that fails, opens only the layers by their paths. It reaches 
 - **That the walk reports what it can't read, and that the error names the path.** On the simulated disk, access is denied, and each call of a scan is made to fail in turn.
 - **That a layer's path leads to the folder that you named,** including through links and with private-use characters.
 - **That a scan's time goes by the number of files,** and hardly by how far down they are. That's timed on 20,000 entries, at the top and 500 folders down.
-- The Rust binding, giving way and cancellation, and the demo.
+- The Rust binding, giving way and cancellation, the wording of errors, and the demo. The demo's output is compared with the kernel's format, and no test gives it to a kernel.
 
 The Rust tests that give files to other owners or make devices run only as root. They include those on drawn trees.
 
-Arguments are checked on every call. A limit of 0 or over 2^56, the ID 4294967295, or a host range that reaches that ID is rejected as `InvalidArgument`.
+Arguments are checked on every call. A limit of 0 or over 2^56, the ID 4294967295 among your IDs or extra IDs, or a host range that reaches that ID is rejected as `InvalidArgument`, before any scan.
