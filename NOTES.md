@@ -1,10 +1,11 @@
 # Notes
 
 ## Open questions about the spec
-None.
+1. **What should happen when consecutive host IDs would run into a pin?** With the IDs 0, 1 and 2, the range 100000:10 and the pin (9, 100001, 1), starting at the lowest free ID gives (0, 100000, 3). That gives host ID 100001 to two container IDs, against rules 4 and 8. So on just such inputs, the extent moves up past the pin, here to (0, 100002, 3).
+2. **If the extents then run out of range, should they be split or reordered?** Today they aren't, and the call fails with `PinsInTheWay`, as that example does with the range 100000:4. It can't call the range too small, by rule 5, since enough IDs are free and some other map may fit. Always finding that map is bin packing, for which no fast way is known.
 
 ## Rules that must always hold
-Rules 1 to 5 and 8 hold for each map by itself. A pooled map's IDs are the owners and groups in my layers, and it has no pins. A user map's are the owners, and a group map's the groups, each with its extra IDs.
+Rules 1 to 5, 8 and 9 hold for each map by itself. A pooled map's IDs are the owners and groups in my layers, and it has no pins. A user map's are the owners, and a group map's the groups, each with its extra IDs.
 
 1. Every one of a map's IDs falls inside exactly one entry.
 2. The entries are sorted by container ID, never overlap, and are no more numerous than my limit, pins included.
@@ -14,18 +15,20 @@ Rules 1 to 5 and 8 hold for each map by itself. A pooled map's IDs are the owner
 6. If part of a layer can't be read, the call fails. I never get a map that silently leaves it out.
 7. A scan changes nothing, and never follows a link out of a layer.
 8. Each pin is in its map exactly as I gave it, and no other entry shares a container ID or a host ID with it.
+9. If I give a map's entries back as its pins, and change nothing else, I get the same entries again.
 
 ## Other rules
 - `fit_layers` and `fit_ids` pool owners and groups. `fit_rootless` scans once and gives a map for each. One limit applies to each separately, and the two may use the same host IDs.
 - Pins may come in any order. Each is an entry of its own, even if no file has its IDs, and is never joined to a neighbor.
 - The IDs in use that no pin covers get fitted extents, which never reach across or into a pin.
-- The fitted extents take consecutive host IDs from the start of the range, in the order of their container IDs.
+- A pin's host IDs may lie inside its map's range, wholly or partly. The IDs available are those of the range that no pin has, and the IDs needed are those of the fitted extents.
+- The fitted extents take consecutive host IDs, in the order of their container IDs, from the lowest ID of the range that no pin has. One that would run into a pin moves up, whole, to the first place where it doesn't, and the rest follow it. The host IDs that it passes over stay unmapped, and aren't waste.
 - Of equally wide gaps, the highest are merged first, whichever pins lie between them.
 - The waste is the IDs in fitted extents that aren't in use. Extra IDs are in use, and a pin's IDs are never waste.
 - ID 0 is mapped only if it's found, extra, pinned or in a merged gap.
 - The limit counts entries, and not the length of the map's text.
-- A pin is bad if it's empty, reaches 4294967295 in the container or on the host, shares a container ID or a host ID with another pin of its map, or shares a host ID with its map's range. An empty range has no IDs to share. The error gives one bad pin, by its three numbers, and what's wrong with it.
-- Failures come in this order: bad input, before any scan, with a user pin before a group pin; a layer that can't be read; the user map's limit, and then its range; the group map's limit, and then its range.
+- A pin is bad if it's empty, reaches 4294967295 in the container or on the host, or shares a container ID or a host ID with another pin of its map. The error gives one bad pin, by its three numbers, and what's wrong with it.
+- Failures come in this order: bad input, before any scan, with a user pin before a group pin; a layer that can't be read; the user map's limit, its range, and then pins in its way; the same three for the group map.
 - The least limit that would do takes no account of the range, which may then turn out to be too small.
 - Everything in a layer counts: its own folder, subfolders, links, pipes, devices, whiteouts, mounted disks, and files that a later layer hides. IDs inside ACLs or other extended attributes don't.
 - A layer's own path may be a link, and has to be UTF-8. The names inside it may be any bytes.
