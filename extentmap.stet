@@ -149,39 +149,50 @@ export fn fit_ids(ids: Set<Id>, host: HostRange, max_extents: Limit) -> IdMap
 
   cover = spans.cover(ids, [], max_extents)
   needed = cover.sum(span => span.size())
-  if needed > host.count {
-    fail HostRangeTooSmall { needed: u32(needed), available: host.count }
-  }
+  extents = place(cover, host, [])
+    else fail HostRangeTooSmall { needed: u32(needed), available: host.count }
 
-  IdMap { extents: place(cover, host.start), wasted: u32(needed - ids.size) }
+  IdMap { extents, wasted: u32(needed - ids.size) }
 }
 
-// Gives the spans consecutive blocks of host IDs.
-fn place(cover: [Span], host_start: Id) -> List<Extent> {
-  proved require spans.are_ascending(cover) and host_start + spans.total_size(cover) <= 0xffff_ffff
-  claim result.size == cover.size and mapped_count(result) == spans.total_size(cover)
-  claim every at, extent in result {
-    extent.container_start == cover[at].first
-      and extent.count == cover[at].size()
-      and host_start <= extent.host_start
-      and extent.host_start + extent.count <= host_start + spans.total_size(cover)
+// Gives each span in turn the lowest block of host IDs that's above the last one's, and has none of
+// the `taken` ones. Returns none if the range runs out.
+fn place(cover: [Span], host: HostRange, taken: [Span]) -> List<Extent>? {
+  proved require spans.are_ascending(cover) and spans.are_ascending(taken)
+  claim if result is some(extents) {
+    extents.size == cover.size
+      and mapped_count(extents) == spans.total_size(cover)
+      and are_sorted_and_apart(extents)
+      and every at, extent in extents {
+        extent.container_start == cover[at].first
+          and extent.count == cover[at].size()
+          and is_allowed(extent, host)
+      }
   }
 
-  claim are_sorted_and_apart(result) and are_packed_from(host_start, result)
+  claim if taken.is_empty() {
+    (result is none) == (spans.total_size(cover) > host.count)
+      and if result is some(extents) { are_packed_from(host.start, extents) }
+  }
 
-  var extents = List<Extent>(), next = Int(host_start)
+  var extents = List<Extent>(), next = Int(host.start)
   for at, span in cover {
     invariant extents.size == at and are_sorted_and_apart(extents)
-    invariant next == host_start + mapped_count(extents) and are_packed_from(host_start, extents)
+    invariant if taken.is_empty() {
+      next == host.start + mapped_count(extents) and are_packed_from(host.start, extents)
+    }
+
     invariant mapped_count(extents) == spans.total_size(cover[..at])
+
+    start = spans.first_room(next, span.size(), taken)
+    next = start + span.size()
+    if next > Int(host.start) + host.count { return none }
 
     extents.push(Extent {
       container_start: span.first,
-      host_start: Id(next),
+      host_start: Id(start),
       count: u32(span.size()),
     })
-
-    next += span.size()
   }
 
   extents

@@ -268,14 +268,11 @@ export fn fit_pinned_ids(ids: Set<Id>, request: MapRequest, max_extents: Limit) 
   }
 
   needed = cover.sum(span => span.size())
-  if needed > request.host.count {
-    fail :host_range_too_small(HostRangeTooSmall {
-      needed: u32(needed),
-      available: request.host.count,
-    })
-  }
+  fitted = place(cover, request.host, []) else fail :host_range_too_small(HostRangeTooSmall {
+    needed: u32(needed),
+    available: request.host.count,
+  })
 
-  fitted = place(cover, request.host.start)
   extents = with_pins(fitted, request)
   prove every id: Id {
     if ids.has(id) or request.extra_ids.has(id) {
@@ -394,6 +391,8 @@ pub proof fn the_same_request_gets_the_same_map(
     same_unpinned = unpinned_ids(same_ids, same, walls)
     unpinned_ids_agree(unpinned, same_unpinned, ids, same_ids, request, same)
     spans.order_is_ignored(unpinned, same_unpinned, walls, room)
-    entries_agree(place(spans.cover(unpinned, walls, room), request.host.start), request, same)
+    if place(spans.cover(unpinned, walls, room), request.host, []) is some(fitted) {
+      entries_agree(fitted, request, same)
+    }
   }
 }

@@ -99,6 +99,21 @@ pub fn touches_a_wall(first: Id, last: Id, walls: [Span]) -> Bool {
   next < walls.size and walls[next].first <= last
 }
 
+// Returns the lowest start, from `from` on, of `size` IDs in a row that touch no wall.
+pub fn first_room(from: Size, size: Size, walls: [Span]) -> Size {
+  proved require are_ascending(walls) and size >= 1
+  claim result >= from and is_clear(result, result + size - 1, walls)
+  claim every start in from..result { not is_clear(start, start + size - 1, walls) }
+
+  var room = from
+  for wall in walls[walls.partition_point(wall => wall.last < from)..] {
+    if room + size <= wall.first { break }
+    room = Int(wall.last) + 1
+  }
+
+  room
+}
+
 // Returns the spans in ascending order. Of gaps that are equally wide, the lowest stay open. If no
 // cover is within the limit, it returns one with as few spans as possible.
 pub fn cover(ids: Set<Id>, walls: [Span], limit: Size) -> List<Span> {
