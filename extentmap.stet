@@ -57,6 +57,11 @@ spec fn are_packed_from(start: Int, extents: [Extent]) -> Bool {
   every at, extent in extents { extent.host_start == start + mapped_count(extents[..at]) }
 }
 
+// Where the last of the extents ends on the host, or where the range starts if there are none.
+spec fn host_end(extents: [Extent], host: HostRange) -> Int {
+  if extents.last() is some(last) { last.host_start + last.count } else { host.start }
+}
+
 // The kernel refuses an extent that's empty, or that reaches the reserved ID.
 spec fn is_allowed(extent: Extent, host: HostRange) -> Bool {
   extent.count > 0

@@ -1,7 +1,5 @@
 // Pins are the entries of a map that the caller dictates. This module refuses the bad ones.
 
-import ./extentmap { HostRange }
-
 // An entry that has to be in a map just as it's given here.
 pub data Pin { container_start: u32, host_start: u32, count: u32 }
 
@@ -10,12 +8,7 @@ Pin is Shown {
 }
 
 // What's wrong with a pin. The two cases that hold a pin give the one that it clashes with.
-pub type PinFault =
-  | empty
-  | reaches_reserved_id
-  | shares_host_id_with_range
-  | shares_container_id(Pin)
-  | shares_host_id(Pin)
+pub type PinFault = empty | reaches_reserved_id | shares_container_id(Pin) | shares_host_id(Pin)
 
 pub data BadPin { pin: Pin, fault: PinFault }
 
@@ -24,7 +17,6 @@ BadPin is Shown {
     match @fault {
       :empty => "the pin {@pin} is empty"
       :reaches_reserved_id => "the pin {@pin} goes past ID 4294967294"
-      :shares_host_id_with_range => "the pin {@pin} shares a host ID with the host range"
       :shares_container_id(other) => "the pin {@pin} shares a container ID with the pin {other}"
       :shares_host_id(other) => "the pin {@pin} shares a host ID with the pin {other}"
     }
@@ -51,12 +43,8 @@ spec fn reaches_reserved_id(pin: Pin) -> Bool {
   pin.container_start + pin.count > 0xffff_ffff or pin.host_start + pin.count > 0xffff_ffff
 }
 
-pub spec fn are_good(pins: [Pin], host: HostRange) -> Bool {
-  (every pin in pins {
-    pin.count > 0
-      and not reaches_reserved_id(pin)
-      and are_apart(pin.host_start, pin.count, host.start, host.count)
-  })
+pub spec fn are_good(pins: [Pin]) -> Bool {
+  (every pin in pins { pin.count > 0 and not reaches_reserved_id(pin) })
     and every later in 0..pins.size {
       every earlier in 0..later {
         are_apart_in_container(pins[earlier], pins[later])
@@ -71,12 +59,11 @@ spec fn has_both(pins: [Pin], a: Pin, b: Pin) -> Bool {
 }
 
 // The pin is one of those that were given, and it has the fault that it's blamed for.
-pub spec fn is_really_bad(bad: BadPin, pins: [Pin], host: HostRange) -> Bool {
+pub spec fn is_really_bad(bad: BadPin, pins: [Pin]) -> Bool {
   pin = bad.pin
   pins.has(pin) and match bad.fault {
     :empty => pin.count == 0
     :reaches_reserved_id => reaches_reserved_id(pin)
-    :shares_host_id_with_range => not are_apart(pin.host_start, pin.count, host.start, host.count)
     :shares_container_id(other) =>
       has_both(pins, other, pin) and not are_apart_in_container(other, pin)
     :shares_host_id(other) => has_both(pins, other, pin) and not are_apart_on_host(other, pin)
@@ -94,13 +81,13 @@ fn Pin.start(self, side: Side) -> Int {
 
 fn Pin.end(self, side: Side) -> Int { @start(side) + @count }
 
-// Returns what's wrong with one of the pins, or none if a map can have them all beside that range.
-pub fn find_bad(pins: [Pin], host: HostRange) -> BadPin? {
-  claim (result is none) == are_good(pins, host)
-  claim if result is some(bad) { is_really_bad(bad, pins, host) }
+// Returns what's wrong with one of the pins, or none if a map can have them all.
+pub fn find_bad(pins: [Pin]) -> BadPin? {
+  claim (result is none) == are_good(pins)
+  claim if result is some(bad) { is_really_bad(bad, pins) }
 
   for pin in pins {
-    if own_fault(pin, host) is some(fault) { return BadPin { pin, fault } }
+    if own_fault(pin) is some(fault) { return BadPin { pin, fault } }
   }
 
   if find_overlap(pins, :container) is some((lower, pin)) {
@@ -111,13 +98,9 @@ pub fn find_bad(pins: [Pin], host: HostRange) -> BadPin? {
   BadPin { pin, fault: :shares_host_id(lower) }
 }
 
-fn own_fault(pin: Pin, host: HostRange) -> PinFault? {
+fn own_fault(pin: Pin) -> PinFault? {
   if pin.count == 0 { return :empty }
   if max(pin.end(:container), pin.end(:host)) > 0xffff_ffff { return :reaches_reserved_id }
-  if max(pin.start(:host), Int(host.start)) < min(pin.end(:host), Int(host.start) + host.count) {
-    return :shares_host_id_with_range
-  }
-
   none
 }
 

@@ -1,11 +1,9 @@
-const subordinate = HostRange { start: 100_000, count: 65_536 }
-
 fn pin_of(container_start: u32, host_start: u32, count: u32) -> Pin {
   Pin { container_start, host_start, count }
 }
 
-fn verdict(pins: [Pin], host: HostRange = subordinate) -> Text {
-  if find_bad(pins, host) is some(bad) { "{bad}" } else { "fine" }
+fn verdict(pins: [Pin]) -> Text {
+  if find_bad(pins) is some(bad) { "{bad}" } else { "fine" }
 }
 
 test "an empty pin is bad" {
@@ -14,7 +12,7 @@ test "an empty pin is bad" {
 
 test "a pin may end just below the reserved ID, on either side" {
   expect verdict([pin_of(0xffff_fffe, 1000, 1), pin_of(0, 0xffff_fffd, 2)]) == "fine"
-  expect verdict([pin_of(0, 0, 0xffff_ffff)], HostRange { start: 0, count: 0 }) == "fine"
+  expect verdict([pin_of(0, 0, 0xffff_ffff)]) == "fine"
 
   pin = each(
     pin_of(0xffff_fffe, 1000, 2),
@@ -25,17 +23,6 @@ test "a pin may end just below the reserved ID, on either side" {
   )
 
   expect verdict([pin]) == "the pin {pin} goes past ID 4294967294"
-}
-
-test "a pin may touch the range, but not share a host ID with it" {
-  expect verdict([pin_of(0, 99_999, 1), pin_of(100_000, 165_536, 1)]) == "fine"
-
-  pin = each(pin_of(0, 99_999, 2), pin_of(0, 165_535, 1), pin_of(0, 0, 200_000))
-  expect verdict([pin]) == "the pin {pin} shares a host ID with the host range"
-}
-
-test "an empty range shares nothing, even with a pin that surrounds its start" {
-  expect verdict([pin_of(0, 99_999, 3)], HostRange { start: 100_000, count: 0 }) == "fine"
 }
 
 test "pins may touch, but not share an ID, wherever they are in the list" {

@@ -4,7 +4,7 @@ part of extentmap
 
 // What the caller gives for one map.
 pub data MapRequest {
-  // Where the fitted extents get their host IDs. The pins have to lie outside it.
+  // Where the fitted extents get their host IDs, of those that no pin has.
   host: HostRange,
   // These count as in use, whether or not a file has them.
   extra_ids: Set<Id>,
@@ -21,11 +21,21 @@ LimitTooSmall is Shown {
   }
 }
 
+// Enough host IDs are free, but the fitted extents don't fit between the pins whole and in order.
+pub data PinsInTheWay { needed: u32, available: u32 }
+
+PinsInTheWay is Shown {
+  fn text(self) -> Text {
+    "pins are in the way: {@needed} host IDs needed, {@available} available but not in a row"
+  }
+}
+
 // Why a map can't be made. If several apply, it's the first of them.
 pub type MapProblem =
   | bad_pin(BadPin)
   | limit_too_small(LimitTooSmall)
   | host_range_too_small(HostRangeTooSmall)
+  | pins_in_the_way(PinsInTheWay)
 
 MapProblem is Shown {
   fn text(self) -> Text {
@@ -33,6 +43,7 @@ MapProblem is Shown {
       :bad_pin(problem) => "{problem}"
       :limit_too_small(problem) => "{problem}"
       :host_range_too_small(problem) => "{problem}"
+      :pins_in_the_way(problem) => "{problem}"
     }
   }
 }
@@ -67,6 +78,28 @@ spec fn fitted_in(extents: [Extent], pins: [Pin]) -> [Extent] {
 spec fn avoids_pins(first: Int, last: Int, pins: [Pin]) -> Bool {
   every pin in pins {
     pin.container_start + pin.count <= first or last < pin.container_start
+  }
+}
+
+// The `count` host IDs from `start` on are all in the range, and no pin has any of them.
+spec fn is_free(start: Int, count: Int, request: MapRequest) -> Bool {
+  request.host.start <= start
+    and start + count <= request.host.start + request.host.count
+    and every pin in request.pins { pin_rules.are_apart(pin.host_start, pin.count, start, count) }
+}
+
+spec fn free_count(request: MapRequest) -> Int {
+  range_list(request.host.start, request.host.start + request.host.count)
+    .count(id => is_free(id, 1, request))
+}
+
+// Each extent has the lowest free block of host IDs that's above the extent before it.
+spec fn are_placed_in_order(fitted: [Extent], request: MapRequest) -> Bool {
+  every at, extent in fitted {
+    from = host_end(fitted[..at], request.host)
+    from <= extent.host_start
+      and is_free(extent.host_start, extent.count, request)
+      and every start in from..extent.host_start { not is_free(start, extent.count, request) }
   }
 }
 
@@ -131,7 +164,7 @@ spec fn are_sorted_and_share_nothing(extents: [Extent]) -> Bool {
 
 spec fn is_best_pinned_map(map: IdMap, ids: Set<Id>, request: MapRequest, limit: Int) -> Bool {
   fitted = fitted_in(map.extents, request.pins)
-  pin_rules.are_good(request.pins, request.host)
+  pin_rules.are_good(request.pins)
     and (every pin in request.pins {
       any extent in map.extents { is_entry_for(extent, pin) }
     })
@@ -142,7 +175,7 @@ spec fn is_best_pinned_map(map: IdMap, ids: Set<Id>, request: MapRequest, limit:
     })
     and are_sorted_and_share_nothing(map.extents)
     and map.extents.size <= limit
-    and are_packed_from(request.host.start, fitted)
+    and are_placed_in_order(fitted, request)
     and (every extent in fitted { is_allowed(extent, request.host) })
     and any unpinned: Set<Id> {
       are_unpinned(unpinned, ids, request)
@@ -160,17 +193,25 @@ spec fn is_first_problem(
   limit: Int,
 ) -> Bool {
   match problem {
-    :bad_pin(bad) => pin_rules.is_really_bad(bad, request.pins, request.host)
-    :limit_too_small(error) => pin_rules.are_good(request.pins, request.host)
+    :bad_pin(bad) => pin_rules.is_really_bad(bad, request.pins)
+    :limit_too_small(error) => pin_rules.are_good(request.pins)
       and error.needed > limit
       and error.given == limit
       and any unpinned: Set<Id> {
         are_unpinned(unpinned, ids, request)
           and is_least_limit(error.needed, unpinned, request.pins)
       }
-    :host_range_too_small(error) => pin_rules.are_good(request.pins, request.host)
-      and error.needed > request.host.count
-      and error.available == request.host.count
+    :host_range_too_small(error) => pin_rules.are_good(request.pins)
+      and error.needed > error.available
+      and error.available == free_count(request)
+      and any unpinned: Set<Id> {
+        are_unpinned(unpinned, ids, request)
+          and is_fewest_beside_pins(error.needed, unpinned, request.pins, limit)
+      }
+    :pins_in_the_way(error) => pin_rules.are_good(request.pins)
+      and error.needed <= error.available
+      and error.available == free_count(request)
+      and (every start: Int { not is_free(start, error.needed, request) })
       and any unpinned: Set<Id> {
         are_unpinned(unpinned, ids, request)
           and is_fewest_beside_pins(error.needed, unpinned, request.pins, limit)
@@ -196,14 +237,13 @@ export fn fit_rootless(
   }
 
   claim before layers.used_ids(_) {
-    pin_rules.are_good(users.pins, users.host) and pin_rules.are_good(groups.pins, groups.host)
+    pin_rules.are_good(users.pins) and pin_rules.are_good(groups.pins)
   }
 
   claim if fails MapError { map, problem: :bad_pin(bad) } {
     match map {
-      :user => pin_rules.is_really_bad(bad, users.pins, users.host)
-      :group => pin_rules.is_really_bad(bad, groups.pins, groups.host)
-        and pin_rules.are_good(users.pins, users.host)
+      :user => pin_rules.is_really_bad(bad, users.pins)
+      :group => pin_rules.is_really_bad(bad, groups.pins) and pin_rules.are_good(users.pins)
     }
   }
 
@@ -238,9 +278,7 @@ export fn fit_rootless(
 }
 
 fn refuse_bad_pins(map: MapKind, request: MapRequest) fails MapError {
-  if pin_rules.find_bad(request.pins, request.host) is some(bad) {
-    fail MapError { map, problem: :bad_pin(bad) }
-  }
+  if pin_rules.find_bad(request.pins) is some(bad) { fail MapError { map, problem: :bad_pin(bad) } }
 }
 
 fn fit_one(map: MapKind, ids: Set<Id>, request: MapRequest, limit: Limit) -> IdMap fails MapError {
@@ -256,7 +294,7 @@ export fn fit_pinned_ids(ids: Set<Id>, request: MapRequest, max_extents: Limit) 
   claim never panics
   claim terminates
 
-  if pin_rules.find_bad(request.pins, request.host) is some(bad) { fail :bad_pin(bad) }
+  if pin_rules.find_bad(request.pins) is some(bad) { fail :bad_pin(bad) }
 
   walls = walls_of(request)
   unpinned = unpinned_ids(ids, request, walls)
@@ -267,11 +305,15 @@ export fn fit_pinned_ids(ids: Set<Id>, request: MapRequest, max_extents: Limit) 
     fail :limit_too_small(LimitTooSmall { needed: entries, given: max_extents })
   }
 
-  needed = cover.sum(span => span.size())
-  fitted = place(cover, request.host, []) else fail :host_range_too_small(HostRangeTooSmall {
-    needed: u32(needed),
-    available: request.host.count,
-  })
+  taken = host_ids_of(request.pins)
+  needed = u32(cover.sum(span => span.size()))
+  available = spans.clear_count(request.host.start, request.host.count, taken)
+  if needed > available {
+    fail :host_range_too_small(HostRangeTooSmall { needed, available })
+  }
+
+  fitted =
+    place(cover, request.host, taken) else fail :pins_in_the_way(PinsInTheWay { needed, available })
 
   extents = with_pins(fitted, request)
   prove every id: Id {
@@ -301,7 +343,7 @@ spec fn are_walls_of(walls: [Span], pins: [Pin]) -> Bool {
 
 // Returns the pins' container IDs, in ascending order.
 fn walls_of(request: MapRequest) -> List<Span> {
-  proved require pin_rules.are_good(request.pins, request.host)
+  proved require pin_rules.are_good(request.pins)
   claim are_walls_of(result, request.pins)
   claim every wall: Span {
     result.has(wall) == any pin in request.pins {
@@ -313,6 +355,15 @@ fn walls_of(request: MapRequest) -> List<Span> {
     first: Id(pin.container_start),
     last: Id(pin.container_start + pin.count - 1),
   })
+}
+
+// Returns the pins' host IDs, in ascending order.
+fn host_ids_of(pins: [Pin]) -> List<Span> {
+  proved require pin_rules.are_good(pins)
+
+  pins
+    .sorted_by(pin => pin.host_start)
+    .map(pin => Span { first: Id(pin.host_start), last: Id(pin.host_start + pin.count - 1) })
 }
 
 fn unpinned_ids(ids: Set<Id>, request: MapRequest, walls: [Span]) -> Set<Id> {
@@ -333,6 +384,7 @@ fn unpinned_ids(ids: Set<Id>, request: MapRequest, walls: [Span]) -> Set<Id> {
 spec fn have_room(fitted: [Extent], request: MapRequest) -> Bool {
   are_sorted_and_apart(fitted) and every extent in fitted {
     is_allowed(extent, request.host)
+      and is_free(extent.host_start, extent.count, request)
       and avoids_pins(
         extent.container_start,
         extent.container_start + extent.count - 1,
@@ -342,7 +394,7 @@ spec fn have_room(fitted: [Extent], request: MapRequest) -> Bool {
 }
 
 fn with_pins(fitted: [Extent], request: MapRequest) -> List<Extent> {
-  proved require pin_rules.are_good(request.pins, request.host) and have_room(fitted, request)
+  proved require pin_rules.are_good(request.pins) and have_room(fitted, request)
   claim result.size == fitted.size + request.pins.size and are_sorted_and_share_nothing(result)
   claim every pin in request.pins {
     any extent in result { is_entry_for(extent, pin) }
@@ -383,7 +435,7 @@ pub proof fn the_same_request_gets_the_same_map(
   }
 
   if fit_pinned_ids(ids, request, limit) returns _ {
-    prove pin_rules.are_good(request.pins, request.host)
+    prove pin_rules.are_good(request.pins)
     pin_order_is_ignored(request, same)
     walls = walls_of(request)
     room = max(limit - walls.size, 0)
@@ -391,7 +443,8 @@ pub proof fn the_same_request_gets_the_same_map(
     same_unpinned = unpinned_ids(same_ids, same, walls)
     unpinned_ids_agree(unpinned, same_unpinned, ids, same_ids, request, same)
     spans.order_is_ignored(unpinned, same_unpinned, walls, room)
-    if place(spans.cover(unpinned, walls, room), request.host, []) is some(fitted) {
+    if place(spans.cover(unpinned, walls, room), request.host, host_ids_of(request.pins))
+        is some(fitted) {
       entries_agree(fitted, request, same)
     }
   }

@@ -64,6 +64,79 @@ test "pins and fitted extents can fill every ID between them" {
     == "(0, 1, 4294967294) (4294967294, 0, 1) wastes 4294967292"
 }
 
+test "an old map's entries stay where they are, and new IDs come after them" {
+  ids: List<Id> = [0, 1, 5, 8, 33, 101, 65_534]
+  request = request_of(100_000, 65_536, [
+    (0, 1000, 1),
+    (1, 100_000, 1),
+    (8, 100_001, 1),
+    (33, 100_002, 1),
+    (65_534, 100_003, 1),
+  ])
+
+  expect pinned_map(ids, request, 7)
+    == "(0, 1000, 1) (1, 100000, 1) (5, 100004, 1) (8, 100001, 1) (33, 100002, 1) "
+      + "(101, 100005, 1) (65534, 100003, 1) wastes 0"
+  expect pinned_map(ids, request, 6) == "the limit is too low: 7 entries needed, 6 allowed"
+}
+
+const old_users: List<Triple> = [(0, 1000, 1), (33, 100_000, 69), (65_534, 100_069, 1)]
+
+test "pins may fill the range, and then no IDs are available" {
+  request = request_of(100_000, 70, old_users)
+  expect pinned_map([0, 33, 101, 65_534], request, 4)
+    == "(0, 1000, 1) (33, 100000, 69) (65534, 100069, 1) wastes 0"
+  expect pinned_map([0, 33, 101, 999, 65_534], request, 4)
+    == "too few host IDs: 1 needed, 0 available"
+}
+
+test "a pin that's partly in the range takes just that part" {
+  expect pinned_map([5, 7], request_of(100_000, 5, [(0, 99_998, 4)]), 2)
+    == "(0, 99998, 4) (5, 100002, 3) wastes 1"
+  expect pinned_map([5, 7], request_of(100_000, 4, [(0, 99_998, 4)]), 2)
+    == "too few host IDs: 3 needed, 2 available"
+  expect pinned_map([5, 7], request_of(100_000, 4, [(0, 100_002, 4)]), 2)
+    == "too few host IDs: 3 needed, 2 available"
+}
+
+test "a pin may surround the range, even an empty one" {
+  request = request_of(100_000, each<u32>(0, 65_536), [(0, 0, 200_000)])
+  expect pinned_map([5], request, 2) == "(0, 0, 200000) wastes 0"
+  expect pinned_map([200_000], request, 2) == "too few host IDs: 1 needed, 0 available"
+}
+
+test "fitted extents start below the pins, if the range is free there" {
+  request = request_of(100_000, 65_536, [(1000, 101_000, 1), (65_534, 165_535, 1)])
+  expect pinned_map([0, 33, 1000], request, 3)
+    == "(0, 100000, 34) (1000, 101000, 1) (65534, 165535, 1) wastes 32"
+}
+
+test "an extent that would share a host ID with a pin moves past it, and the rest follow" {
+  request = request_of(100_000, 10, [(9, 100_001, 1)])
+  expect pinned_map([0, 1, 2], request, 9) == "(0, 100002, 3) (9, 100001, 1) wastes 0"
+  expect pinned_map([0, 2], request, 9) == "(0, 100000, 1) (2, 100002, 1) (9, 100001, 1) wastes 0"
+  expect pinned_map([0, 1, 5], request, 9)
+    == "(0, 100002, 2) (5, 100004, 1) (9, 100001, 1) wastes 0"
+}
+
+test "a range with enough free IDs isn't called too small, though its pins are in the way" {
+  pins: List<Triple> = [(9, 100_001, 1)]
+  expect pinned_map([0, 1, 2], request_of(100_000, 3, pins), 9)
+    == "too few host IDs: 3 needed, 2 available"
+  expect pinned_map([0, 1, 2], request_of(100_000, 4, pins), 9)
+    == "pins are in the way: 3 host IDs needed, 3 available but not in a row"
+  expect pinned_map([0, 1, 2], request_of(100_000, 5, pins), 9)
+    == "(0, 100002, 3) (9, 100001, 1) wastes 0"
+}
+
+test "a pin at the highest host ID pushes no extent onto the reserved one" {
+  request = request_of(0xffff_fffb, 4, [(8, 0xffff_fffc, 1), (9, 0xffff_fffe, 1)])
+  expect pinned_map([0, 1], request, 3)
+    == "pins are in the way: 2 host IDs needed, 2 available but not in a row"
+  expect pinned_map([7], request_of(0, 0xffff_ffff, [(0, 0, 0xffff_ffff)]), 1)
+    == "(0, 0, 4294967295) wastes 0"
+}
+
 fn make_layer() {
   io.make_folders("layer")
   for at, (user, group) in [(33, 4), (101, 5), (0, 8), (0, 42)] {
@@ -85,6 +158,27 @@ test "owners and groups each get a map, with its own pins, extra IDs and waste" 
   maps = fit_rootless(["layer"], users_with(65_536), groups_with(65_536), 3)
   expect described(maps.users) == "(0, 1000, 1) (33, 100000, 69) (65534, 100069, 1) wastes 67"
   expect described(maps.groups) == "(0, 100, 1) (4, 200000, 5) (42, 200005, 1) wastes 2"
+}
+
+test "both maps are carried over to an image that has gained a layer" {
+  make_layer()
+  io.make_folders("added")
+  for at, (user, group) in [(50, 6), (999, 999), (1005, 999)] {
+    io.save("added/{at}", "")
+    file_details.chown("added/{at}", user, group)
+  }
+
+  maps = fit_rootless(
+    ["layer", "added"],
+    request_of(100_000, 65_536, old_users),
+    request_of(200_000, 65_536, [(0, 100, 1), (4, 200_000, 5), (42, 200_005, 1)]),
+    4,
+  )
+
+  expect described(maps.users)
+    == "(0, 1000, 1) (33, 100000, 69) (999, 100070, 7) (65534, 100069, 1) wastes 5"
+  expect described(maps.groups)
+    == "(0, 100, 1) (4, 200000, 5) (42, 200005, 1) (999, 200006, 1) wastes 0"
 }
 
 test "the two maps may use the same host IDs, whether in their ranges or their pins" {
@@ -116,6 +210,8 @@ test "the user map's failure comes before the group map's, and a limit before a 
     == "user map: too few host IDs: 70 needed, 69 available"
   expect refusal("layer", users_with(70), crowded, 3)
     == "group map: the limit is too low: 4 entries needed, 3 allowed"
+  expect refusal("layer", request_of(100_000, 70, [(0, 100_001, 1)]), crowded, 2)
+    == "user map: pins are in the way: 69 host IDs needed, 69 available but not in a row"
 }
 
 const bad_pins: List<(List<Triple>, Text)> = [
@@ -123,8 +219,10 @@ const bad_pins: List<(List<Triple>, Text)> = [
   ([(0xffff_fffe, 1000, 2)], "(4294967294, 1000, 2) goes past ID 4294967294"),
   ([(0, 1000, 2), (1, 2000, 1)], "(1, 2000, 1) shares a container ID with the pin (0, 1000, 2)"),
   ([(0, 1000, 2), (5, 1001, 1)], "(5, 1001, 1) shares a host ID with the pin (0, 1000, 2)"),
-  ([(0, 99_999, 2)], "(0, 99999, 2) shares a host ID with the host range"),
-  ([(0, 165_535, 1)], "(0, 165535, 1) shares a host ID with the host range"),
+  (
+    [(0, 100_000, 2), (5, 100_001, 1)],
+    "(5, 100001, 1) shares a host ID with the pin (0, 100000, 2)",
+  ),
 ]
 
 test "a bad pin of either map is refused before any scan" {
@@ -135,6 +233,15 @@ test "a bad pin of either map is refused before any scan" {
   expect refusal("gone", bad, good, 3) == "user map: the pin {fault}"
   expect refusal("gone", bad, bad, 3) == "user map: the pin {fault}"
   expect Disk.open never called
+}
+
+test "a pin that's partly or wholly in the range is good, so the scan goes ahead" {
+  groups = request_of(100_000, 65_536, [each<Triple>((0, 99_999, 2), (0, 165_535, 1))])
+  expect fit_rootless(["gone"], request_of(100_000, 65_536, []), groups, 3) fails io.Error {
+    path: "gone",
+    reason: :missing,
+    ..,
+  }
 }
 
 test "a layer that can't be read comes before a limit that the pins alone are over" {
@@ -166,7 +273,7 @@ fn ids_from(start: u32, count: u32) -> List<Id> {
 // Follows the ticket's words, one ID at a time: start from the runs, and merge the closest
 // neighbors that have no pin between them. It returns none for bad pins.
 fn plain_map(ids: [Id], request: MapRequest, limit: Limit) -> Text? {
-  var pinned = List<Id>(), taken = ids_from(request.host.start, request.host.count)
+  var pinned = List<Id>(), taken = List<Id>()
   for pin in request.pins {
     if pin.count == 0 { return none }
     pinned.extend(ids_from(pin.container_start, pin.count))
@@ -203,7 +310,12 @@ fn plain_map(ids: [Id], request: MapRequest, limit: Limit) -> Text? {
     _ = runs.remove(upper)
   }
 
-  var extents = List<Extent>(), needed = u32(0)
+  var free = ids_from(request.host.start, request.host.count).filter(id => not taken.has(id))
+  needed = u32(runs.sum(run => Int(run.1 - run.0 + 1)))
+  available = u32(free.size)
+  if needed > available { return "{HostRangeTooSmall { needed, available }}" }
+
+  var extents = List<Extent>()
   for id in ids_from(0, 24) {
     if request.pins.first_where(pin => pin.container_start == id) is some(pin) {
       extents.push(Extent { container_start: id, host_start: Id(pin.host_start), count: pin.count })
@@ -211,18 +323,11 @@ fn plain_map(ids: [Id], request: MapRequest, limit: Limit) -> Text? {
 
     if runs.first_where(run => run.0 == id) is some((_, last)) {
       count = last - id + 1
-      extents.push(Extent {
-        container_start: id,
-        host_start: Id(request.host.start + needed),
-        count,
-      })
-
-      needed += count
+      host_start = free.first_where(start => ids_from(start, count).all(each => free.has(each)))
+        else return "{PinsInTheWay { needed, available }}"
+      extents.push(Extent { container_start: id, host_start, count })
+      free = free.filter(each => each >= host_start + count)
     }
-  }
-
-  if needed > request.host.count {
-    return "{HostRangeTooSmall { needed, available: request.host.count }}"
   }
 
   described(IdMap { extents, wasted: u32(needed - in_use) })
@@ -240,7 +345,7 @@ test "a pinned map, or its failure, is what merging one pair at a time gives" (
 
   // Most lists of drawn pins are bad, so each is tried with one more pin at a time, and a bad pin
   // is taken out again.
-  var request = request_of(Id(start + 12), count, [], extra.map(id => Id(id)))
+  var request = request_of(Id(start + each<u32>(0, 12)), count, [], extra.map(id => Id(id)))
   expect plain_map(ids, request, limit) == pinned_map(ids, request, limit)
   for pin in drawn_pins {
     request.pins.push(Pin {

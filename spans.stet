@@ -114,6 +114,15 @@ pub fn first_room(from: Size, size: Size, walls: [Span]) -> Size {
   room
 }
 
+// Returns how many of the `size` IDs from `from` on are in no wall.
+pub fn clear_count(from: Id, size: u32, walls: [Span]) -> u32 {
+  proved require are_ascending(walls)
+  claim result == range_list(from, from + size).count(id => is_clear(id, id, walls))
+
+  end = Int(from) + size
+  u32(size - walls.sum(wall => max(min(Int(wall.last) + 1, end) - max(wall.first, from), 0)))
+}
+
 // Returns the spans in ascending order. Of gaps that are equally wide, the lowest stay open. If no
 // cover is within the limit, it returns one with as few spans as possible.
 pub fn cover(ids: Set<Id>, walls: [Span], limit: Size) -> List<Span> {

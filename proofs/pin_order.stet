@@ -3,9 +3,9 @@
 part of extentmap
 
 proof fn pin_order_is_ignored(request: MapRequest, same: MapRequest) {
-  require pin_rules.are_good(request.pins, request.host)
+  require pin_rules.are_good(request.pins)
   require request.host == same.host, is_permutation(request.pins, same.pins)
-  claim pin_rules.are_good(same.pins, same.host)
+  claim pin_rules.are_good(same.pins)
   claim identical(walls_of(request), walls_of(same))
 
   same_members_sorted(walls_of(request), walls_of(same), (a, b) => a.last < b.first)
@@ -29,7 +29,7 @@ proof fn unpinned_ids_agree(
 }
 
 proof fn entries_agree(fitted: [Extent], request: MapRequest, same: MapRequest) {
-  require pin_rules.are_good(request.pins, request.host), pin_rules.are_good(same.pins, same.host)
+  require pin_rules.are_good(request.pins), pin_rules.are_good(same.pins)
   require request.host == same.host, is_permutation(request.pins, same.pins)
   require have_room(fitted, request)
   claim identical(with_pins(fitted, request), with_pins(fitted, same))
