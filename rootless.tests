@@ -362,3 +362,52 @@ test "a pinned map, or its failure, is what merging one pair at a time gives" (
     }
   }
 }
+
+fn with_entries_pinned(request: MapRequest, map: IdMap) -> MapRequest {
+  MapRequest {
+    ..request,
+    pins: map.extents.map(entry => Pin {
+      container_start: entry.container_start,
+      host_start: entry.host_start,
+      count: entry.count,
+    }),
+  }
+}
+
+test "however an image grows, no ID moves on the host, and no host ID is given twice" (
+  versions: List<List<SmallId>>,
+  own_id: SmallId,
+  count: SmallId,
+  room: SmallLimit,
+) {
+  var request = request_of(4, count, [(0, own_id, 1)]), ids = Set<Id>(), owners = Map<Id, Id>()
+  for added in versions {
+    ids.extend(added.map(id => Id(id)))
+    limit = Limit(request.pins.size + room)
+    map = fit_pinned_ids(ids, request, limit) catch problem {
+      expect problem is not :bad_pin(_)
+      return
+    }
+
+    var new_owners = Map<Id, Id>()
+    for entry in map.extents {
+      for at, host_id in ids_from(entry.host_start, entry.count) {
+        expect not new_owners.has(host_id) and (host_id == own_id or 4 <= host_id < 4 + count)
+        new_owners[host_id] = Id(entry.container_start + at)
+      }
+    }
+
+    expect owners.all((host_id, id) => new_owners.get(host_id) == id)
+    owners = new_owners
+
+    request = with_entries_pinned(request, map)
+    expect fit_pinned_ids(ids, request, limit) == IdMap { extents: map.extents, wasted: 0 }
+  }
+}
+
+test "a pooled map can be given back as pins too" (found: List<SmallId>, limit: SmallLimit) {
+  ids = Set.of(found.map(id => Id(id)))
+  request = request_of(100, 24, [])
+  map = fit_ids(ids, request.host, limit)
+  expect fit_pinned_ids(ids, with_entries_pinned(request, map), limit).extents == map.extents
+}

@@ -84,6 +84,61 @@ fn fits_ids_with_no_scan() {
     );
 }
 
+/// Writes a map that the command has printed as a request for the next one.
+fn carried_over(range: &str, printed: &str) -> String {
+    let pins = printed
+        .lines()
+        .map(|line| format!(",pin={}", line.replace(' ', ":")));
+    format!("{range}{}", pins.collect::<String>())
+}
+
+#[test]
+#[ignore = "needs root"]
+fn carries_both_maps_over_to_an_image_with_another_layer() {
+    let (base, added) = (Layer::new("old"), Layer::new("added"));
+    for (user, group) in [(33, 4), (101, 5), (0, 8), (0, 42)] {
+        base.add_owned(group.to_string(), user, group);
+    }
+    for (user, group) in [(50, 6), (999, 999), (1005, 999)] {
+        added.add_owned(user.to_string(), user, group);
+    }
+    let (base, added) = (base.path(), added.path());
+
+    let users = "100000:65536,pin=0:1000:1,extra=65534";
+    let groups = "200000:65536,pin=0:100:1";
+    let (_, old_users, _) = fit_map(&["users", users, groups, "3", &base]);
+    let (_, old_groups, _) = fit_map(&["groups", users, groups, "3", &base]);
+    let users = carried_over("100000:65536", &old_users);
+    let groups = carried_over("200000:65536", &old_groups);
+
+    let map = "0 1000 1\n33 100000 69\n999 100070 7\n65534 100069 1\n";
+    assert_eq!(
+        fit_map(&["users", &users, &groups, "4", &base, &added]),
+        (0, map.into(), "host IDs wasted: 5\n".into())
+    );
+
+    let map = "0 100 1\n4 200000 5\n42 200005 1\n999 200006 1\n";
+    assert_eq!(
+        fit_map(&["groups", &users, &groups, "4", &base, &added]),
+        (0, map.into(), "host IDs wasted: 0\n".into())
+    );
+}
+
+#[test]
+fn fits_ids_around_pins_in_the_range() {
+    let map = "0 99998 4\n5 100002 3\n";
+    for request in ["100000:5,pin=0:99998:4", &carried_over("100000:5", map)] {
+        let (code, output, _) = fit_map(&["ids", request, "2", "5", "7"]);
+        assert_eq!((code, output.as_str()), (0, map));
+    }
+
+    let refusal = "fit-map: pins are in the way: 3 host IDs needed, 4 available but not in a row\n";
+    assert_eq!(
+        fit_map(&["ids", "100000:5,pin=0:100002:1", "2", "5", "7"]),
+        (1, "".into(), refusal.into())
+    );
+}
+
 #[test]
 fn names_a_bad_pin_before_a_missing_layer() {
     let refusal = "fit-map: group map: the pin (0, 1000, 0) is empty\n";

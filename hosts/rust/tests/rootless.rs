@@ -5,7 +5,7 @@ use std::collections::BTreeSet;
 use stet_extentmap::stet::{block_on, Error, ErrorKind};
 use stet_extentmap::{
     fit_pinned_ids, fit_rootless, BadPin, FitRootlessFailure, HostRange, LimitTooSmall, MapError,
-    MapKind, MapProblem, MapRequest, Pin, PinFault, RootlessMaps,
+    MapKind, MapProblem, MapRequest, Pin, PinFault, PinsInTheWay, RootlessMaps,
 };
 
 fn request(start: u32, count: u32) -> MapRequest {
@@ -86,6 +86,30 @@ fn a_million_ids_fit_around_200_000_pins() {
     match fit_pinned_ids(&ids, &map, 340) {
         Err(Error::Failed(MapProblem::LimitTooSmall(LimitTooSmall { needed, given }))) => {
             assert_eq!((needed, given), (400_000, 340))
+        }
+        other => panic!("{other:?}"),
+    }
+}
+
+#[test]
+fn half_a_million_extents_go_past_half_a_million_pins_in_the_range() {
+    // Each extent has two IDs. The pins leave holes of one ID and of two in turn.
+    let ids = BTreeSet::from_iter((0..1_500_000).filter(|id| id % 3 != 2));
+    let mut map = request(0, 1_750_000);
+    map.pins = (0..500_000)
+        .map(|at| pin(2_000_000 + at, at / 2 * 5 + at % 2 * 2))
+        .collect();
+
+    let fitted = fit_pinned_ids(&ids, &map, 1_000_000).unwrap();
+    let in_holes = (3..1_250_000).step_by(5);
+    let above = (1_250_000..1_750_000).step_by(2);
+    let starts = fitted.extents[..500_000].iter().map(|e| e.host_start);
+    assert!(starts.eq(in_holes.chain(above)));
+
+    map.host.count -= 1;
+    match fit_pinned_ids(&ids, &map, 1_000_000) {
+        Err(Error::Failed(MapProblem::PinsInTheWay(PinsInTheWay { needed, available }))) => {
+            assert_eq!((needed, available), (1_000_000, 1_249_999))
         }
         other => panic!("{other:?}"),
     }
