@@ -3,7 +3,7 @@
 must be proved
 must only panic explicitly
 
-part rootless, proofs/entries, proofs/pin_order
+part rootless, proofs/entries, proofs/pin_order, proofs/placing
 
 import io
 import ./layers
@@ -160,6 +160,28 @@ export fn fit_ids(ids: Set<Id>, host: HostRange, max_extents: Limit) -> IdMap
   IdMap { extents, wasted: u32(needed - ids.size) }
 }
 
+spec fn are_lowest_clear(extents: [Extent], host: HostRange, taken: [Span]) -> Bool {
+  every at, extent in extents {
+    from = host_end(extents[..at], host)
+    from <= extent.host_start
+      and spans.is_clear(extent.host_start, extent.host_start + extent.count - 1, taken)
+      and every start in from..extent.host_start {
+        not spans.is_clear(start, start + extent.count - 1, taken)
+      }
+  }
+}
+
+// From these starts, the spans would lie whole and in order in the range, on no taken ID.
+spec fn are_clear_starts(starts: [Int], cover: [Span], host: HostRange, taken: [Span]) -> Bool {
+  starts.size == cover.size and every at, span in cover {
+    end = starts[at] + span.size()
+    host.start <= starts[at]
+      and end <= host.start + host.count
+      and spans.is_clear(starts[at], end - 1, taken)
+      and (at + 1 == cover.size or end <= starts[at + 1])
+  }
+}
+
 // Gives each span in turn the lowest block of host IDs that's above the last one's, and has none of
 // the `taken` ones. Returns none if the range runs out.
 fn place(cover: [Span], host: HostRange, taken: [Span]) -> List<Extent>? {
@@ -175,6 +197,17 @@ fn place(cover: [Span], host: HostRange, taken: [Span]) -> List<Extent>? {
       }
   }
 
+  claim if result is some(extents) { are_lowest_clear(extents, host, taken) }
+  claim if result is none {
+    every starts: List<Int> { not are_clear_starts(starts, cover, host, taken) }
+  }
+
+  claim if result is none {
+    every start in host.start..=host.start + host.count - spans.total_size(cover) {
+      not spans.is_clear(start, start + spans.total_size(cover) - 1, taken)
+    }
+  }
+
   claim if taken.is_empty() {
     (result is none) == (spans.total_size(cover) > host.count)
       and if result is some(extents) { are_packed_from(host.start, extents) }
@@ -188,6 +221,19 @@ fn place(cover: [Span], host: HostRange, taken: [Span]) -> List<Extent>? {
     }
 
     invariant mapped_count(extents) == spans.total_size(cover[..at])
+    invariant next == host_end(extents, host) and are_lowest_clear(extents, host, taken)
+    invariant host.start <= next <= host.start + host.count
+
+    // No other way to place the spans is ever ahead of this one.
+    invariant every starts: List<Int> {
+      if are_clear_starts(starts, cover, host, taken) and at < cover.size { next <= starts[at] }
+    }
+
+    invariant every block: Int {
+      if host.start <= block and spans.is_clear(block, block + spans.total_size(cover) - 1, taken) {
+        next <= block + spans.total_size(cover[..at])
+      }
+    }
 
     start = spans.first_room(next, span.size(), taken)
     next = start + span.size()

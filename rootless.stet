@@ -103,6 +103,26 @@ spec fn are_placed_in_order(fitted: [Extent], request: MapRequest) -> Bool {
   }
 }
 
+// The extents take consecutive host IDs from the lowest free one, unless those aren't all free.
+spec fn are_consecutive_if_free(fitted: [Extent], request: MapRequest) -> Bool {
+  every lowest: Int {
+    if is_free(lowest, mapped_count(fitted), request)
+        and (every id in request.host.start..lowest { not is_free(id, 1, request) }) {
+      are_packed_from(lowest, fitted)
+    }
+  }
+}
+
+// However the spans are put on the host, whole and in order, one gets an ID that isn't free.
+spec fn cannot_be_placed(cover: [Span], request: MapRequest) -> Bool {
+  every starts: List<Int> {
+    not (starts.size == cover.size and every at, span in cover {
+      is_free(starts[at], span.size(), request)
+        and (at + 1 == cover.size or starts[at] + span.size() <= starts[at + 1])
+    })
+  }
+}
+
 // `unpinned` has just the IDs that are in use and that no pin covers.
 spec fn are_unpinned(unpinned: Set<Id>, ids: Set<Id>, request: MapRequest) -> Bool {
   every id: Id {
@@ -176,6 +196,7 @@ spec fn is_best_pinned_map(map: IdMap, ids: Set<Id>, request: MapRequest, limit:
     and are_sorted_and_share_nothing(map.extents)
     and map.extents.size <= limit
     and are_placed_in_order(fitted, request)
+    and are_consecutive_if_free(fitted, request)
     and (every extent in fitted { is_allowed(extent, request.host) })
     and any unpinned: Set<Id> {
       are_unpinned(unpinned, ids, request)
@@ -215,6 +236,12 @@ spec fn is_first_problem(
       and any unpinned: Set<Id> {
         are_unpinned(unpinned, ids, request)
           and is_fewest_beside_pins(error.needed, unpinned, request.pins, limit)
+          and any cover: List<Span> {
+            completes_pins(cover, unpinned, request.pins, limit)
+              and spans.are_ascending(cover)
+              and spans.total_size(cover) == error.needed
+              and cannot_be_placed(cover, request)
+          }
       }
   }
 }
@@ -308,13 +335,19 @@ export fn fit_pinned_ids(ids: Set<Id>, request: MapRequest, max_extents: Limit) 
   taken = host_ids_of(request.pins)
   needed = u32(cover.sum(span => span.size()))
   available = spans.clear_count(request.host.start, request.host.count, taken)
+  proof clear_ids_are_free(taken, request)
   if needed > available {
     fail :host_range_too_small(HostRangeTooSmall { needed, available })
   }
 
-  fitted =
-    place(cover, request.host, taken) else fail :pins_in_the_way(PinsInTheWay { needed, available })
+  fitted = place(cover, request.host, taken) else {
+    prove cannot_be_placed(cover, request) by { no_clear_starts_are_free(cover, taken, request) }
+    prove completes_pins(cover, unpinned, request.pins, max_extents)
+    prove is_fewest_beside_pins(needed, unpinned, request.pins, max_extents)
+    fail :pins_in_the_way(PinsInTheWay { needed, available })
+  }
 
+  proof lowest_clear_is_in_order(fitted, taken, request)
   extents = with_pins(fitted, request)
   prove every id: Id {
     if ids.has(id) or request.extra_ids.has(id) {
@@ -357,9 +390,16 @@ fn walls_of(request: MapRequest) -> List<Span> {
   })
 }
 
+spec fn are_host_ids_of(taken: [Span], pins: [Pin]) -> Bool {
+  spans.are_ascending(taken) and every span: Span {
+    taken.has(span) == any pin in pins { span.first == pin.host_start and span.size() == pin.count }
+  }
+}
+
 // Returns the pins' host IDs, in ascending order.
 fn host_ids_of(pins: [Pin]) -> List<Span> {
   proved require pin_rules.are_good(pins)
+  claim are_host_ids_of(result, pins)
 
   pins
     .sorted_by(pin => pin.host_start)

@@ -7,7 +7,7 @@
 // A wall is a span that the cover mustn't touch. A gap with a wall in it can't be merged, so it
 // counts as wider than any other.
 
-part proofs/fewest, proofs/smallest, proofs/ties
+part proofs/clear, proofs/fewest, proofs/smallest, proofs/ties
 
 // A user or group ID. The kernel reserves the largest u32 to mean "no ID", and refuses to map it.
 pub type Id = u32 where it < 0xffff_ffff
@@ -120,6 +120,13 @@ pub fn clear_count(from: Id, size: u32, walls: [Span]) -> u32 {
   claim result == range_list(from, from + size).count(id => is_clear(id, id, walls))
 
   end = Int(from) + size
+  proof walls_take_their_overlaps(from, end, walls)
+  prove every done in 0..=walls.size {
+    0 <= walls[..done].sum(wall => overlap(wall, from, end)) <= size
+  } by {
+    walls_take_their_overlaps(from, end, walls[..done])
+  }
+
   u32(size - walls.sum(wall => max(min(Int(wall.last) + 1, end) - max(wall.first, from), 0)))
 }
 
