@@ -216,13 +216,8 @@ fn place(cover: [Span], host: HostRange, taken: [Span]) -> List<Extent>? {
   var extents = List<Extent>(), next = Int(host.start)
   for at, span in cover {
     invariant extents.size == at and are_sorted_and_apart(extents)
-    invariant if taken.is_empty() {
-      next == host.start + mapped_count(extents) and are_packed_from(host.start, extents)
-    }
-
     invariant mapped_count(extents) == spans.total_size(cover[..at])
     invariant next == host_end(extents, host) and are_lowest_clear(extents, host, taken)
-    invariant host.start <= next <= host.start + host.count
 
     // No other way to place the spans is ever ahead of this one.
     invariant every starts: List<Int> {

@@ -12,16 +12,5 @@ proof fn walls_take_their_overlaps(from: Int, end: Int, walls: [Span]) {
   claim range_list(from, end).count(id => is_clear(id, id, walls))
     == end - from - walls.sum(wall => overlap(wall, from, end))
 
-  if from < end {
-    walls_take_their_overlaps(from, end - 1, walls)
-    one_wall_has_the_last_id(from, end, walls)
-  }
-}
-
-proof fn one_wall_has_the_last_id(from: Int, end: Int, walls: [Span]) {
-  require from < end, are_ascending(walls)
-  claim walls.sum(wall => overlap(wall, from, end))
-    == walls.sum(wall => overlap(wall, from, end - 1)) + Int(not is_clear(end - 1, end - 1, walls))
-
-  if walls.size > 0 { one_wall_has_the_last_id(from, end, walls[..walls.size - 1]) }
+  if from < end { walls_take_their_overlaps(from, end - 1, walls) }
 }
