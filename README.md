@@ -1,6 +1,6 @@
 # extentmap
 
-A library for Rust programs that run containers without root. It scans image layer folders for the owners and groups that their files have, and fits a short ID map that covers them all. If there are more runs of IDs than the map may have entries, it merges across the smallest gaps, which wastes the fewest host IDs. It can fit one pooled map, or a user map and a group map around entries that you pin.
+A library for Rust programs that run containers without root. It scans image layer folders for the owners and groups that their files have, and fits a short ID map that covers them all. If there are more runs of IDs than the map may have entries, it merges across the smallest gaps, which wastes the fewest host IDs. It can fit one pooled map, or a user map and a group map around entries that you pin, such as last time's map.
 
 ## Use it
 Build the crate, and add `stet_extentmap = { path = "dist/rust" }` to your dependencies:
@@ -30,7 +30,7 @@ fn main() -> Result<(), stet::BoxError> {
 Both fail with `HostRangeTooSmall { needed, available }` if no map fits. `fit_layers` also fails with an `IoError` that names the path, if part of a layer can't be examined.
 
 ### Two maps, with pins
-A pin is an entry that you dictate, such as the container's root mapped to your own ID. Extra IDs count as in use whether or not a file has them.
+A pin is an entry that you dictate, such as the container's root mapped to your own ID. Its host IDs may lie inside the range or outside it. Extra IDs count as in use whether or not a file has them.
 
 ```rust
 let users = MapRequest {
@@ -50,12 +50,37 @@ let maps = fit_rootless(&layers, &users, &groups, 340).await?;
 - `fit_rootless(folders, users, groups, max_extents)` scans once, as `fit_layers` does, and fits one map over the owners and another over the groups. The limit applies to each separately, and counts its pins.
 - `fit_pinned_ids(ids, request, max_extents)` fits one such map over IDs that you already have.
 
+The fitted extents take consecutive host IDs, from the lowest ID of the range that no pin has. One that would run into a pin moves up past it, and the rest follow.
+
 `fit_pinned_ids` fails with a `MapProblem`, which is the first of these that applies:
-- `BadPin { pin, fault }`: a pin is empty, reaches ID 4294967295, shares a container ID or a host ID with another pin, or shares a host ID with the range.
+- `BadPin { pin, fault }`: a pin is empty, reaches ID 4294967295, or shares a container ID or a host ID with another pin.
 - `LimitTooSmall { needed, given }`: every map with these pins has at least `needed` entries. The range may still be too small at that limit.
-- `HostRangeTooSmall { needed, available }`: the fitted extents need more IDs than the range has. The pins take none of them.
+- `HostRangeTooSmall { needed, available }`: the fitted extents need more IDs than are available, which are those of the range that no pin has.
+- `PinsInTheWay { needed, available }`: enough IDs are available, but pins break them up, and the fitted extents don't fit between those, whole and in order. A map with its extents split or reordered might, but the library doesn't look for one. Try a longer range or a higher limit.
 
 `fit_rootless` fails with a `MapError { map, problem }`, which says which map the problem is about, or with an `IoError`. It reports a bad pin before any scan, then a layer that can't be read, then the user map, and last the group map.
+
+### Carry a map over to an image's next version
+If you fit a map afresh, one new ID can move the host IDs of all those above it, and the files in your volumes then belong to the wrong users. So keep each map, and give its entries back as the pins, with the same range. They stay where they are, and only the new IDs are fitted.
+
+```rust
+fn carried_over(request: &MapRequest, old: &IdMap) -> MapRequest {
+    let pins = old.extents.iter().map(|entry| Pin {
+        container_start: entry.container_start,
+        host_start: entry.host_start,
+        count: entry.count,
+    });
+    MapRequest { pins: pins.collect(), ..request.clone() }
+}
+
+let users = carried_over(&users, &maps.users);
+let groups = carried_over(&groups, &maps.groups);
+let next_maps = fit_rootless(&next_layers, &users, &groups, 340).await?;
+```
+
+- The old entries replace your pins, since they already include them. A pin that's given twice is refused.
+- They count against the limit and are never merged, so a map that has reached its limit has no room for a new extent. Fit the first version with a lower limit than the kernel's, and raise it later. `LimitTooSmall` says how far.
+- `wasted` counts only the newly fitted extents.
 
 ### For every call
 Scan from outside the container's user namespace, since inside one the kernel reports each unmapped owner as 65534. The layers have to have the image's own IDs on disk, and not ones that an earlier map has shifted.
@@ -75,6 +100,11 @@ Two more forms take pins and extra IDs. The first fits both maps, and prints the
 Each map is its host range, and then any number of `,pin=CONTAINER_START:HOST_START:COUNT` and `,extra=ID`:
 
     fit-map users 100000:65536,pin=0:1000:1,extra=65534 200000:65536,pin=0:100:1 5 /usr/share
+
+To carry a map over, turn each line that was printed into a pin:
+
+    fit-map ids 100000:65536,pin=0:1000:1 7 1 8 33 > old_map
+    fit-map ids "100000:65536$(awk '{ printf ",pin=%s:%s:%s", $1, $2, $3 }' old_map)" 7 1 5 8 33
 
 On one machine, a million files with two million different IDs took 3 s. That used 65 MB for a pooled map, and 85 MB for two maps with 150 pins each.
 
@@ -96,13 +126,16 @@ For any IDs, whether you pass them or the scan found them, and any extra IDs and
 - Each pin is in the map exactly as you gave it. No two entries share a container ID or a host ID.
 - Every ID in use falls inside exactly one entry.
 - The entries are sorted by container ID, and are no more numerous than the limit.
-- The fitted extents take consecutive host IDs from the start of the range, in the order of their container IDs, and stay inside it. No entry is empty or reaches the reserved ID.
+- The fitted extents take consecutive host IDs, in the order of their container IDs, from the lowest ID of the range that no pin has, whenever those IDs are all free. In any case, each has the lowest free block of the range above the extent before it. No entry is empty or reaches the reserved ID.
+- If you give a map's entries back as its pins, and change nothing else, the call succeeds with the same entries.
 - No map with your pins, within the limit, wastes fewer IDs, and `wasted` is exactly the number of IDs in fitted extents that aren't in use.
 - Gaps with no pin in them are merged in the same order as in a pooled map.
 - The same IDs, request and limit always give the same map, whatever the order of the IDs or the pins.
 - `BadPin` comes exactly when a pin is bad. It names one of your pins, and a fault that this pin really has.
 - `LimitTooSmall` comes only if no map with your pins is within the limit, and `needed` is exactly the least limit that has one.
-- `HostRangeTooSmall` comes only if there are such maps and none fits the range, and `needed` is exactly what the smallest takes from it.
+- `HostRangeTooSmall` comes only if there are such maps and none fits the range. `needed` is exactly what the smallest takes from it, and `available` is exactly the number of its IDs that no pin has.
+- `PinsInTheWay` has the same two numbers. It comes only if enough IDs are available, the range has no `needed` free IDs in a row, and some least wasteful set of extents can't be placed whole and in order. That this is the set which the order of merging picks is only tested.
+- If the pins all lie outside the range, all of it is available, the fitted extents are consecutive from its start, and `PinsInTheWay` never comes.
 - Fitting always ends, and never overflows or panics, provided that memory doesn't run out.
 
 `fit_rootless` fits the user map over the scan's owners, and the group map over its groups. Its failures come in the order that's given above, and a `MapError` names the map that it's about.
