@@ -56,7 +56,7 @@ The fitted extents take consecutive host IDs, from the lowest ID of the range th
 - `BadPin { pin, fault }`: a pin is empty, reaches ID 4294967295, or shares a container ID or a host ID with another pin.
 - `LimitTooSmall { needed, given }`: every map with these pins has at least `needed` entries. The range may still be too small at that limit.
 - `HostRangeTooSmall { needed, available }`: the fitted extents need more IDs than are available, which are those of the range that no pin has.
-- `PinsInTheWay { needed, available }`: enough IDs are available, but pins break them up, and the fitted extents don't fit between those, whole and in order. A map with its extents split or reordered might, but the library doesn't look for one. Try a longer range or a higher limit.
+- `PinsInTheWay { needed, available }`: enough IDs are available, but pins break them up, and the fitted extents don't fit between those, whole and in order. Another map might fit, with its extents split or reordered, or merged across other gaps that are just as wide. The library doesn't look for one. Try a longer range, or a higher limit, which helps only if gaps were merged.
 
 `fit_rootless` fails with a `MapError { map, problem }`, which says which map the problem is about, or with an `IoError`. It reports a bad pin before any scan, then a layer that can't be read, then the user map, and last the group map.
 
@@ -126,15 +126,18 @@ For any IDs, whether you pass them or the scan found them, and any extra IDs and
 - Each pin is in the map exactly as you gave it. No two entries share a container ID or a host ID.
 - Every ID in use falls inside exactly one entry.
 - The entries are sorted by container ID, and are no more numerous than the limit.
-- The fitted extents take consecutive host IDs, in the order of their container IDs, from the lowest ID of the range that no pin has, whenever those IDs are all free. In any case, each has the lowest free block of the range above the extent before it. No entry is empty or reaches the reserved ID.
+- No entry is empty or reaches the reserved ID.
+- The fitted extents stay inside the range. In the order of their container IDs, each takes the lowest block of host IDs that has no pin in it and lies above the fitted extent before it.
+- So unless one would run into a pin, they take consecutive host IDs, from the lowest ID of the range that no pin has.
 - If you give a map's entries back as its pins, and change nothing else, the call succeeds with the same entries.
 - No map with your pins, within the limit, wastes fewer IDs, and `wasted` is exactly the number of IDs in fitted extents that aren't in use.
 - Gaps with no pin in them are merged in the same order as in a pooled map.
 - The same IDs, request and limit always give the same map, whatever the order of the IDs or the pins.
 - `BadPin` comes exactly when a pin is bad. It names one of your pins, and a fault that this pin really has.
 - `LimitTooSmall` comes only if no map with your pins is within the limit, and `needed` is exactly the least limit that has one.
-- `HostRangeTooSmall` comes only if there are such maps and none fits the range. `needed` is exactly what the smallest takes from it, and `available` is exactly the number of its IDs that no pin has.
-- `PinsInTheWay` has the same two numbers. It comes only if enough IDs are available, the range has no `needed` free IDs in a row, and some least wasteful set of extents can't be placed whole and in order. That this is the set which the order of merging picks is only tested.
+- `HostRangeTooSmall` comes only if your limit is high enough, but no map with your pins, within that limit, fits the range. `needed` is exactly the fewest host IDs that the fitted extents could take, and `available` is exactly the number of IDs in the range that no pin has.
+- `PinsInTheWay` gives the same two numbers, just as exactly. It comes only if enough IDs are available, but pins leave no `needed` of them in a row.
+- `PinsInTheWay` also means that at least one of the least wasteful maps can't be placed with its extents whole and in order. Where several tie, another may fit. That the call tried the right one, with the highest of equal gaps merged, is only tested.
 - If the pins all lie outside the range, all of it is available, the fitted extents are consecutive from its start, and `PinsInTheWay` never comes.
 - Fitting always ends, and never overflows or panics, provided that memory doesn't run out.
 
