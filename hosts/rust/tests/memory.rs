@@ -6,7 +6,9 @@ use common::Layer;
 use std::collections::BTreeSet;
 use std::fs;
 use std::future::Future;
+use std::pin::pin;
 use std::sync::{Mutex, MutexGuard};
+use std::task::{Context, Waker};
 
 use stet_extentmap::stet::{block_on, Error, ErrorKind, Limits};
 use stet_extentmap::{fit_layers, fit_rootless, HostRange, IdMap, MapRequest};
@@ -117,4 +119,90 @@ fn stopped_scans_of_ten_large_folders_give_their_memory_back() {
         layer.add(format!("{}/{name}", name % 10));
     }
     repeat_scans(&layer, 256 << 10, 200);
+}
+
+/// The bytes that malloc has handed out, the bytes that are mapped, and the open files. Unlike the
+/// resident size, these show a leak of a few bytes.
+fn holdings() -> [usize; 3] {
+    #[repr(C)]
+    struct MallocInfo {
+        _before: [usize; 7],
+        in_use: usize,
+        _after: [usize; 2],
+    }
+    extern "C" {
+        fn mallinfo2() -> MallocInfo;
+    }
+
+    let files = fs::read_dir("/proc/self/fd").unwrap().count();
+    [unsafe { mallinfo2() }.in_use, size("VmSize"), files]
+}
+
+/// Caches fill during the first rounds, but a leak shows in every one.
+fn assert_stops_growing(what: &str, round: impl Fn()) {
+    let mut seen = vec![holdings()];
+    for done in 0..8 {
+        round();
+        let now = holdings();
+        if now.iter().zip(seen[done]).all(|(&now, then)| now <= then) {
+            return;
+        }
+        seen.push(now);
+    }
+    panic!("{what} keeps growing: {seen:?}");
+}
+
+/// A scan's memory goes to its names, its depth and its IDs, so each layer stresses one of them.
+fn layers_of_each_shape() -> [Layer; 5] {
+    let layers = ["short-names", "long-names", "mixed", "deep", "owners"].map(Layer::new);
+    let [short_names, long_names, mixed, deep, owners] = &layers;
+    for n in 0..10_000 {
+        short_names.add(n.to_string());
+    }
+    for n in 0..1500 {
+        long_names.add(format!("inner/{n:0255}"));
+        mixed.add(format!(
+            "{}{n:0width$}",
+            "a/".repeat(n % 4),
+            width = n % 251
+        ));
+    }
+    for n in 0..3000 {
+        owners.add_owned(format!("{}/{n}", n % 30), 2 * n, 3 * n);
+    }
+    deep.add("inner/file");
+    deep.bury("inner", 150, &"a".repeat(250));
+    layers
+}
+
+#[test]
+#[ignore = "needs root, and the setting for malloc in test/hosts.sh"]
+fn however_a_scan_ends_repeating_it_doesnt_grow_the_process() {
+    let _turn = take_turn();
+    for layer in layers_of_each_shape() {
+        let good = [layer.path()];
+        let broken = [layer.path(), "no-such-layer".into()];
+        for (call, layers) in [(Call::Pooled, &good[..]), (Call::Rootless, &broken[..])] {
+            let what = format!("{call:?} on {layers:?}");
+            let unlimited = block_on(scan(call, layers, NO_LIMIT));
+
+            // The limit creeps up, so that the scan is stopped at one place after another, until
+            // it ends with a map or a failure of its own.
+            assert_stops_growing(&format!("{what}, with limits,"), || {
+                let mut endings = (0..)
+                    .map(|step| step * (64 + 4 * step))
+                    .map(|memory| block_on(scan(call, layers, memory)));
+                let first = endings.find(|ending| *ending != Ending::TooLarge);
+                assert_eq!(first.as_ref(), Some(&unlimited));
+            });
+
+            assert_stops_growing(&format!("{what}, when dropped,"), || {
+                for polls in 0..8 {
+                    let mut scan = pin!(scan(call, layers, NO_LIMIT));
+                    let mut context = Context::from_waker(Waker::noop());
+                    (0..polls).any(|_| scan.as_mut().poll(&mut context).is_ready());
+                }
+            });
+        }
+    }
 }
