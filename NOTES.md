@@ -16,6 +16,7 @@ Rules 1 to 5, 8 and 9 hold for each map by itself. A pooled map's IDs are the ow
 7. A scan changes nothing, and never follows a link out of a layer.
 8. Each pin is in its map exactly as I gave it, and no other entry shares a container ID or a host ID with it.
 9. If I give a map's entries back as its pins, and change nothing else, I get the same entries again.
+10. However a scan ends, repeating it doesn't keep growing my process.
 
 ## Other rules
 - `fit_layers` and `fit_ids` pool owners and groups. `fit_rootless` scans once and gives a map for each. One limit applies to each separately, and the two may use the same host IDs.

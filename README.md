@@ -87,6 +87,16 @@ Scan from outside the container's user namespace, since inside one the kernel re
 
 Linux takes up to 340 entries, but only if their text is shorter than a page, usually 4,096 bytes. The library doesn't check that. If the kernel refuses a long map, pass a lower limit: 124 entries always fit.
 
+### Limit a scan's memory
+A scan holds all the names of the folders that it's in, so a huge folder takes a lot of memory: about 16 MB for 200,000 short names. To guard against that, limit the call:
+
+```rust
+let limits = stet::Limits::new().memory(64 << 20);
+let map = limits.over(fit_layers(&layers, &host, 124)).await?;
+```
+
+A call that reaches its limit fails as `TooLarge`, and gives all its memory back, so repeating it doesn't grow your process. For that, a scan needs 96 KiB to spare whenever it lists a folder, so even the smallest layer needs a limit of about 110 KiB.
+
 ## The demo
 hosts/rust is a small command that prints the map as `uid_map` lines. Its arguments are the host range, the limit on extents and the layers. Build the crate first, and then try it on any folder that you can read:
 
@@ -165,8 +175,9 @@ Any scan, even one that fails, opens only the layers by their paths. It reaches 
 - **That the walk reports what it can't read, and that the error names the path.** On the simulated disk, access is denied, and each call of a scan is made to fail in turn.
 - **That a layer's path leads to the folder that you named,** including through links and with private-use characters.
 - **That a scan's time goes by the number of files,** and hardly by how far down they are. That's timed on 20,000 entries, at the top and 500 folders down.
+- **That repeating a scan doesn't grow the process, however it ends.** From Rust, scans are stopped at hundreds of memory limits, dropped part of the way, and left to fail or succeed. The spare 96 KiB comes from measuring Stet's runtime, so run these tests again with a new version of Stet.
 - The Rust binding, giving way and cancellation, the wording of errors, and the demo. The demo's output is compared with the kernel's format, and no test gives it to a kernel.
 
-The Rust tests that give files to other owners or make devices run only as root. They include those on drawn trees.
+The Rust tests that give files to other owners or make devices run only as root. They include those on drawn trees and on memory.
 
 Arguments are checked on every call. A limit of 0 or over 2^56, the ID 4294967295 among your IDs or extra IDs, or a host range that reaches that ID is rejected as `InvalidArgument`, before any scan.

@@ -6,6 +6,7 @@ import io
 import system { Disk }
 import tasks
 import unix { FileInfo }
+import ./listing
 import ./spans { Id }
 
 pub data UsedIds { users: Set<Id>, groups: Set<Id> }
@@ -100,31 +101,33 @@ fn add_layer(edit ids: UsedIds, layer: Path) fails io.Error {
 
   claim before FileInfo.stat(at, follow) { at is :below(_, _) and not follow }
 
-  // The others here only take what's already open.
+  // The others here only take what's already open. `read_folder` isn't among them, since it can
+  // leak a whole listing.
   claim never uses files except [
     Disk.open,
     FileInfo.stat,
     Disk.close,
     Disk.stat_file,
     FileInfo.stat_of,
-    FileInfo.read_folder,
     FileInfo.read_names,
   ]
 
   folder = io.Folder.open_to_read(layer)
   add_owners(edit ids, file_details.metadata_of(folder))
 
-  file_trees.walk_in(folder, entry => {
-    // Whatever an entry's kind, name or depth, it's examined, and the walk goes on below it.
-    claim if succeeds { result is :enter and add_entry(entry: entry) returned _ }
+  with FileInfo = listing.InBatches {} {
+    file_trees.walk_in(folder, entry => {
+      // Whatever an entry's kind, name or depth, it's examined, and the walk goes on below it.
+      claim if succeeds { result is :enter and add_entry(entry: entry) returned _ }
 
-    // An entry's own failure wouldn't say which layer it's in.
-    add_entry(edit ids, entry) catch e {
-      fail folder.error(system.decode_file_name(entry.relative_path), e.reason)
-    }
+      // An entry's own failure wouldn't say which layer it's in.
+      add_entry(edit ids, entry) catch e {
+        fail folder.error(system.decode_file_name(entry.relative_path), e.reason)
+      }
 
-    :enter
-  })
+      :enter
+    })
+  }
 }
 
 fn add_entry(edit ids: UsedIds, entry: file_trees.WalkEntry) fails io.Error {

@@ -92,7 +92,7 @@ test "a file that goes between its listing and its lookup fails the scan" {
 
 test "a layer whose own folder can't be listed fails the scan" {
   add_file("layer/file", 1, 1)
-  FileInfo.read_folder.answer_next(:failed(:other))
+  FileInfo.read_names.answer_next(:failed(:other))
   expect scan(["layer"]) fails io.Error { path: "layer", reason: :other, .. }
 }
 
