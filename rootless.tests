@@ -119,22 +119,59 @@ test "an extent that would share a host ID with a pin moves past it, and the res
     == "(0, 100002, 2) (5, 100004, 1) (9, 100001, 1) wastes 0"
 }
 
+fn in_the_way(needed: Int, available: Int, would_do: Int?) -> Text {
+  "pins are in the way: {needed} host IDs needed, {available} available but not in a row; "
+    + if would_do is some(count) {
+      "a range of {count} would do"
+    } else {
+      "no range from that start would do"
+    }
+}
+
 test "a range with enough free IDs isn't called too small, though its pins are in the way" {
   pins: List<Triple> = [(9, 100_001, 1)]
   expect pinned_map([0, 1, 2], request_of(100_000, 3, pins), 9)
     == "too few host IDs: 3 needed, 2 available"
-  expect pinned_map([0, 1, 2], request_of(100_000, 4, pins), 9)
-    == "pins are in the way: 3 host IDs needed, 3 available but not in a row"
+  expect pinned_map([0, 1, 2], request_of(100_000, 4, pins), 9) == in_the_way(3, 3, 5)
   expect pinned_map([0, 1, 2], request_of(100_000, 5, pins), 9)
     == "(0, 100002, 3) (9, 100001, 1) wastes 0"
 }
 
 test "a pin at the highest host ID pushes no extent onto the reserved one" {
   request = request_of(0xffff_fffb, 4, [(8, 0xffff_fffc, 1), (9, 0xffff_fffe, 1)])
-  expect pinned_map([0, 1], request, 3)
-    == "pins are in the way: 2 host IDs needed, 2 available but not in a row"
+  expect pinned_map([0, 1], request, 3) == in_the_way(2, 2, none)
   expect pinned_map([7], request_of(0, 0xffff_ffff, [(0, 0, 0xffff_ffff)]), 1)
     == "(0, 0, 4294967295) wastes 0"
+}
+
+test "when pins are in the way, the range that would do counts the pins above this one too" {
+  ids: List<Id> = [10, 11, 12]
+  one_pin: List<Triple> = [(0, 100_001, 1)]
+  expect pinned_map(ids, request_of(100_000, 4, one_pin), 340) == in_the_way(3, 3, 5)
+  expect pinned_map(ids, request_of(100_000, 5, one_pin), 340)
+    == "(0, 100001, 1) (10, 100002, 3) wastes 0"
+
+  two_pins: List<Triple> = [(0, 100_001, 1), (1, 100_004, 1)]
+  expect pinned_map(ids, request_of(100_000, 4, two_pins), 340) == in_the_way(3, 3, 8)
+  expect pinned_map(ids, request_of(100_000, 8, two_pins), 340)
+    == "(0, 100001, 1) (1, 100004, 1) (10, 100005, 3) wastes 0"
+}
+
+test "the range that would do is for the map that's tried, though one that ties would fit sooner" {
+  ids: List<Id> = [0, 2, 4]
+  pins: List<Triple> = [(9, 100_003, 1)]
+  expect pinned_map(ids, request_of(100_000, 5, pins), 3) == in_the_way(4, 4, 7)
+  expect pinned_map(ids, request_of(100_000, 6, pins), 3) == in_the_way(4, 5, 7)
+  expect pinned_map(ids, request_of(100_000, 7, pins), 3)
+    == "(0, 100000, 1) (2, 100004, 3) (9, 100003, 1) wastes 1"
+}
+
+test "a range that would do may reach the highest host ID, but not the reserved one" {
+  ids: List<Id> = [10, 11, 12]
+  expect pinned_map(ids, request_of(4_294_967_290, 4, [(0, 4_294_967_291, 1)]), 2)
+    == in_the_way(3, 3, 5)
+  expect pinned_map(ids, request_of(4_294_967_291, 4, [(0, 4_294_967_292, 1)]), 2)
+    == in_the_way(3, 3, none)
 }
 
 fn make_layer() {
@@ -211,7 +248,19 @@ test "the user map's failure comes before the group map's, and a limit before a 
   expect refusal("layer", users_with(70), crowded, 3)
     == "group map: the limit is too low: 4 entries needed, 3 allowed"
   expect refusal("layer", request_of(100_000, 70, [(0, 100_001, 1)]), crowded, 2)
-    == "user map: pins are in the way: 69 host IDs needed, 69 available but not in a row"
+    == "user map: {in_the_way(69, 69, 71)}"
+}
+
+test "after a scan, the map whose pins are in the way says what range would do" {
+  io.make_folders("layer")
+  for group in 10..=12 {
+    io.save("layer/{group}", "")
+    file_details.chown("layer/{group}", 0, group)
+  }
+
+  groups = request_of(200_000, 4, [(0, 200_001, 1)])
+  expect refusal("layer", request_of(100_000, 65_536, []), groups, 2)
+    == "group map: {in_the_way(3, 3, 5)}"
 }
 
 const bad_pins: List<(List<Triple>, Text)> = [

@@ -132,7 +132,8 @@ fn fits_ids_around_pins_in_the_range() {
         assert_eq!((code, output.as_str()), (0, map));
     }
 
-    let refusal = "fit-map: pins are in the way: 3 host IDs needed, 4 available but not in a row\n";
+    let refusal = "fit-map: pins are in the way: 3 host IDs needed, 4 available but not in a row; \
+        a range of 6 would do\n";
     assert_eq!(
         fit_map(&["ids", "100000:5,pin=0:100002:1", "2", "5", "7"]),
         (1, "".into(), refusal.into())
