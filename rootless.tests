@@ -412,6 +412,37 @@ test "a pinned map, or its failure, is what merging one pair at a time gives" (
   }
 }
 
+test "the range that I'm told would do is the shortest that succeeds, as trying each one finds" (
+  found: List<SmallId>,
+  drawn_pins: FewPins,
+  offset: SmallCount,
+  limit: SmallLimit,
+) {
+  // No drawn map takes 60 host IDs, but at the top the valid ranges run out first.
+  base = each<u32>(100_000, 0xffff_ffff - 27)
+  start = Id(base + offset)
+  ids = Set.of(found.map(id => Id(id)))
+  var pins = List<Triple>()
+  for pin in drawn_pins {
+    pins.push((pin.container_start + 20, base + pin.host_start, pin.count))
+    if pin_rules.find_bad(request_of(start, 0, pins).pins) is not none { _ = pins.pop() }
+  }
+
+  var refusals = List<PinsInTheWay>(), shortest: Int? = none
+  for count in 0..=min(60, 0xffff_ffff - Int(start)) {
+    _ = fit_pinned_ids(ids, request_of(start, u32(count), pins), limit) catch problem {
+      if problem is :pins_in_the_way(error) { refusals.push(error) }
+      continue
+    }
+
+    if shortest is none { shortest = count }
+  }
+
+  for error in refusals {
+    expect "{error}" == in_the_way(error.needed, error.available, shortest)
+  }
+}
+
 fn with_entries_pinned(request: MapRequest, map: IdMap) -> MapRequest {
   MapRequest {
     ..request,
