@@ -1,11 +1,10 @@
 # Notes
 
 ## Open questions about the spec
-1. **What should happen when consecutive host IDs would run into a pin?** With the IDs 0, 1 and 2, the range 100000:10 and the pin (9, 100001, 1), starting at the lowest free ID gives (0, 100000, 3). That gives host ID 100001 to two container IDs, against rules 4 and 8. So on just such inputs, the extent moves up past the pin, here to (0, 100002, 3).
-2. **If the extents then run out of range, should they be split or reordered?** Today they aren't, and the call fails with `PinsInTheWay`, as that example does with the range 100000:4. It can't call the range too small, by rule 5, since enough IDs are free and some other map may fit. Always finding that map is bin packing, for which no fast way is known.
+None.
 
 ## Rules that must always hold
-Rules 1 to 5, 8 and 9 hold for each map by itself. A pooled map's IDs are the owners and groups in my layers, and it has no pins. A user map's are the owners, and a group map's the groups, each with its extra IDs.
+Rules 1 to 5, 8, 9 and 11 hold for each map by itself. A pooled map's IDs are the owners and groups in my layers, and it has no pins. A user map's are the owners, and a group map's the groups, each with its extra IDs.
 
 1. Every one of a map's IDs falls inside exactly one entry.
 2. The entries are sorted by container ID, never overlap, and are no more numerous than my limit, pins included.
@@ -17,6 +16,7 @@ Rules 1 to 5, 8 and 9 hold for each map by itself. A pooled map's IDs are the ow
 8. Each pin is in its map exactly as I gave it, and no other entry shares a container ID or a host ID with it.
 9. If I give a map's entries back as its pins, and change nothing else, I get the same entries again.
 10. However a scan ends, repeating it doesn't keep growing my process.
+11. If pins are in the way and I'm told a count, a range of that count succeeds, and no shorter one from the same start does.
 
 ## Other rules
 - `fit_layers` and `fit_ids` pool owners and groups. `fit_rootless` scans once and gives a map for each. One limit applies to each separately, and the two may use the same host IDs.
@@ -24,6 +24,7 @@ Rules 1 to 5, 8 and 9 hold for each map by itself. A pooled map's IDs are the ow
 - The IDs in use that no pin covers get fitted extents, which never reach across or into a pin.
 - A pin's host IDs may lie inside its map's range, wholly or partly. The IDs available are those of the range that no pin has, and the IDs needed are those of the fitted extents.
 - The fitted extents take consecutive host IDs, in the order of their container IDs, from the lowest ID of the range that no pin has. One that would run into a pin moves up, whole, to the first place where it doesn't, and the rest follow it. The host IDs that it passes over stay unmapped, and aren't waste.
+- Extents are never split, reordered or merged across other gaps to make them fit. If they run out of range though enough IDs are available, pins are in the way.
 - Of equally wide gaps, the highest are merged first, whichever pins lie between them.
 - The waste is the IDs in fitted extents that aren't in use. Extra IDs are in use, and a pin's IDs are never waste.
 - ID 0 is mapped only if it's found, extra, pinned or in a merged gap.

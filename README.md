@@ -56,9 +56,9 @@ The fitted extents take consecutive host IDs, from the lowest ID of the range th
 - `BadPin { pin, fault }`: a pin is empty, reaches ID 4294967295, or shares a container ID or a host ID with another pin.
 - `LimitTooSmall { needed, given }`: every map with these pins has at least `needed` entries. The range may still be too small at that limit.
 - `HostRangeTooSmall { needed, available }`: the fitted extents need more IDs than are available, which are those of the range that no pin has.
-- `PinsInTheWay { needed, available }`: enough IDs are available, but pins break them up, and the fitted extents don't fit between those, whole and in order. Another map might fit, with its extents split or reordered, or merged across other gaps that are just as wide. The library doesn't look for one. Try a longer range, or a higher limit, which helps only if gaps were merged.
+- `PinsInTheWay { needed, available, least_count }`: enough IDs are available, but pins break them up, and the fitted extents don't fit between those, whole and in order. Another map might fit, with its extents split or reordered, or merged across other gaps that are just as wide. The library doesn't look for one. `least_count` is the count of the shortest range that would do, with the same start, pins and limit, or `None` if no valid range from that start would. A higher limit may do instead, but only if gaps were merged.
 
-`fit_rootless` fails with a `MapError { map, problem }`, which says which map the problem is about, or with an `IoError`. It reports a bad pin before any scan, then a layer that can't be read, then the user map, and last the group map.
+`fit_rootless` fails with a `MapError { map, problem }`, which says which map the problem is about, or with an `IoError`. It reports a bad pin before any scan, then a layer that can't be read, then the user map, and last the group map. So once the user map is mended, the group map may still fail.
 
 ### Carry a map over to an image's next version
 If you fit a map afresh, one new ID can move the host IDs of all those above it, and the files in your volumes then belong to the wrong users. So keep each map, and give its entries back as the pins, with the same range. They stay where they are, and only the new IDs are fitted.
@@ -147,6 +147,7 @@ For any IDs, whether you pass them or the scan found them, and any extra IDs and
 - `LimitTooSmall` comes only if no map with your pins is within the limit, and `needed` is exactly the least limit that has one.
 - `HostRangeTooSmall` comes only if your limit is high enough, but no map with your pins, within that limit, fits the range. `needed` is exactly the fewest host IDs that the fitted extents could take, and `available` is exactly the number of IDs in the range that no pin has.
 - `PinsInTheWay` gives the same two numbers, just as exactly. It comes only if enough IDs are available, but pins leave no `needed` of them in a row.
+- Its `least_count` is exact. With the same start, IDs, pins and limit, every range of that count or more succeeds, and no shorter one does. That range is a valid one, and if there's no count, no range from that start succeeds.
 - `PinsInTheWay` also means that at least one of the least wasteful maps can't be placed with its extents whole and in order. Where several tie, another may fit. That the call tried the right one, with the highest of equal gaps merged, is only tested.
 - If the pins all lie outside the range, all of it is available, the fitted extents are consecutive from its start, and `PinsInTheWay` never comes.
 - Fitting always ends, and never overflows or panics, provided that memory doesn't run out.

@@ -3,7 +3,7 @@
 must be proved
 must only panic explicitly
 
-part rootless, proofs/carrying, proofs/entries, proofs/pin_order, proofs/placing
+part rootless, proofs/carrying, proofs/entries, proofs/lengths, proofs/pin_order, proofs/placing
 
 import io
 import ./layers

@@ -22,11 +22,24 @@ LimitTooSmall is Shown {
 }
 
 // Enough host IDs are free, but the fitted extents don't fit between the pins whole and in order.
-pub data PinsInTheWay { needed: u32, available: u32 }
+pub data PinsInTheWay {
+  needed: u32,
+  available: u32,
+  // The count of the shortest range from the same start with which this map can be made. It's none
+  // if such a range would reach the reserved ID.
+  least_count: u32?,
+}
 
 PinsInTheWay is Shown {
   fn text(self) -> Text {
-    "pins are in the way: {@needed} host IDs needed, {@available} available but not in a row"
+    range = if @least_count is some(count) {
+      "a range of {count}"
+    } else {
+      "no range from that start"
+    }
+
+    "pins are in the way: {@needed} host IDs needed, {@available} available but not in a row; "
+      + "{range} would do"
   }
 }
 
@@ -233,6 +246,7 @@ spec fn is_first_problem(
       and error.needed <= error.available
       and error.available == free_count(request)
       and (every start: Int { not is_free(start, error.needed, request) })
+      and (if error.least_count is some(count) { request.host.start + count <= 0xffff_ffff })
       and any unpinned: Set<Id> {
         are_unpinned(unpinned, ids, request)
           and is_fewest_beside_pins(error.needed, unpinned, request.pins, limit)
@@ -282,6 +296,18 @@ export fn fit_rootless(
         :user => is_first_problem(problem, ids.users, users, max_extents)
         :group => is_first_problem(problem, ids.groups, groups, max_extents)
           and any user_map: IdMap { is_best_pinned_map(user_map, ids.users, users, max_extents) }
+      }
+    }
+  }
+
+  // The problem is passed on whole, so what's proved of its least count holds here too.
+  claim if fails MapError { map, problem } and problem is :pins_in_the_way(_) {
+    any layers.used_ids(_) returned ids {
+      match map {
+        :user =>
+          fit_pinned_ids(ids.users, users, max_extents) fails MapProblem(own) and own == problem
+        :group =>
+          fit_pinned_ids(ids.groups, groups, max_extents) fails MapProblem(own) and own == problem
       }
     }
   }
@@ -344,7 +370,8 @@ export fn fit_pinned_ids(ids: Set<Id>, request: MapRequest, max_extents: Limit) 
     prove cannot_be_placed(cover, request) by { no_clear_starts_are_free(cover, taken, request) }
     prove completes_pins(cover, unpinned, request.pins, max_extents)
     prove is_fewest_beside_pins(needed, unpinned, request.pins, max_extents)
-    fail :pins_in_the_way(PinsInTheWay { needed, available })
+    least_count = shortest_range(cover, request.host.start, taken)
+    fail :pins_in_the_way(PinsInTheWay { needed, available, least_count })
   }
 
   proof lowest_clear_is_in_order(fitted, taken, request)
@@ -366,6 +393,16 @@ export fn fit_pinned_ids(ids: Set<Id>, request: MapRequest, max_extents: Limit) 
   prove are_merged_around_pins(fitted, unpinned, request.pins)
 
   IdMap { extents, wasted: u32(needed - unpinned.size) }
+}
+
+// Returns the count of the shortest range from `start` in which the spans can be placed, if any.
+fn shortest_range(cover: [Span], start: Id, taken: [Span]) -> u32? {
+  proved require spans.are_ascending(cover) and spans.are_ascending(taken)
+
+  // A range's length decides whether the spans fit, but not where they go.
+  extents = try place(cover, HostRange { start, count: 0xffff_ffff - start }, taken)
+  last = extents.last() else return 0
+  last.host_start + last.count - start
 }
 
 spec fn are_walls_of(walls: [Span], pins: [Pin]) -> Bool {
@@ -538,4 +575,44 @@ pub proof fn pins_outside_the_range_leave_it_whole(
   }
 
   prove free_count(request) == request.host.count
+}
+
+// Someone whose pins are in the way asks for the range that they're told of. It mustn't fail them
+// again or be longer than they need, and they mustn't be told to give up if some range would do.
+pub proof fn just_the_ranges_of_the_least_count_or_more_succeed(
+  ids: Set<Id>,
+  request: MapRequest,
+  again: MapRequest,
+  limit: Limit,
+) {
+  require again.host.start == request.host.start
+  require identical(again.pins, request.pins), identical(again.extra_ids, request.extra_ids)
+  claim if fit_pinned_ids(ids, request, limit) fails MapProblem(:pins_in_the_way(error)) {
+    is_long_enough = error.least_count is some(count) and count <= again.host.count
+    (if fit_pinned_ids(ids, again, limit) returns _ { is_long_enough })
+      and if fit_pinned_ids(ids, again, limit) fails { not is_long_enough }
+  }
+
+  if fit_pinned_ids(ids, request, limit) fails MapProblem(:pins_in_the_way(_)) {
+    walls = walls_of(request)
+    prove identical(walls_of(again), walls)
+    unpinned = unpinned_ids(ids, request, walls)
+    same_unpinned = unpinned_ids(ids, again, walls)
+    unpinned_ids_agree(unpinned, same_unpinned, ids, ids, request, again)
+    room = max(limit - walls.size, 0)
+    spans.order_is_ignored(unpinned, same_unpinned, walls, room)
+    cover = spans.cover(unpinned, walls, room)
+    taken = host_ids_of(request.pins)
+    just_the_long_enough_ranges_fit(cover, request.host, taken)
+    just_the_long_enough_ranges_fit(cover, again.host, taken)
+    if request.host.count <= again.host.count {
+      start = request.host.start
+      a_longer_range_has_no_fewer_clear_ids(
+        start,
+        start + request.host.count,
+        start + again.host.count,
+        taken,
+      )
+    }
+  }
 }

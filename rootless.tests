@@ -359,10 +359,16 @@ fn plain_map(ids: [Id], request: MapRequest, limit: Limit) -> Text? {
     _ = runs.remove(upper)
   }
 
-  var free = ids_from(request.host.start, request.host.count).filter(id => not taken.has(id))
+  HostRange { start, count } = request.host
   needed = u32(runs.sum(run => Int(run.1 - run.0 + 1)))
-  available = u32(free.size)
+  available = u32(ids_from(start, count).count(id => not taken.has(id)))
   if needed > available { return "{HostRangeTooSmall { needed, available }}" }
+
+  fitted = plain_extents(runs, start, count, taken) else {
+    var longer = count + 1
+    while plain_extents(runs, start, longer, taken) is none { longer += 1 }
+    return in_the_way(needed, available, longer)
+  }
 
   var extents = List<Extent>()
   for id in ids_from(0, 24) {
@@ -370,16 +376,22 @@ fn plain_map(ids: [Id], request: MapRequest, limit: Limit) -> Text? {
       extents.push(Extent { container_start: id, host_start: Id(pin.host_start), count: pin.count })
     }
 
-    if runs.first_where(run => run.0 == id) is some((_, last)) {
-      count = last - id + 1
-      host_start = free.first_where(start => ids_from(start, count).all(each => free.has(each)))
-        else return "{PinsInTheWay { needed, available }}"
-      extents.push(Extent { container_start: id, host_start, count })
-      free = free.filter(each => each >= host_start + count)
-    }
+    extents.extend(fitted.filter(extent => extent.container_start == id))
   }
 
   described(IdMap { extents, wasted: u32(needed - in_use) })
+}
+
+fn plain_extents(runs: [(Id, Id)], start: Id, length: u32, taken: [Id]) -> List<Extent>? {
+  var free = ids_from(start, length).filter(id => not taken.has(id)), extents = List<Extent>()
+  for (first, last) in runs {
+    count = last - first + 1
+    host_start = try free.first_where(from => ids_from(from, count).all(each => free.has(each)))
+    extents.push(Extent { container_start: first, host_start, count })
+    free = free.filter(each => each >= host_start + count)
+  }
+
+  extents
 }
 
 test "a pinned map, or its failure, is what merging one pair at a time gives" (

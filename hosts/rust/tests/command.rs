@@ -141,6 +141,40 @@ fn fits_ids_around_pins_in_the_range() {
 }
 
 #[test]
+fn says_when_no_range_would_get_past_the_pins() {
+    let refusal = "fit-map: pins are in the way: 3 host IDs needed, 3 available but not in a row; \
+        no range from that start would do\n";
+    assert_eq!(
+        fit_map(&[
+            "ids",
+            "4294967291:4,pin=0:4294967292:1",
+            "2",
+            "10",
+            "11",
+            "12"
+        ]),
+        (1, "".into(), refusal.into())
+    );
+}
+
+#[test]
+#[ignore = "needs root"]
+fn says_after_a_scan_what_range_would_get_past_the_pins() {
+    let layer = Layer::new("in-the-way");
+    for group in 10..=12 {
+        layer.add_owned(group.to_string(), 0, group);
+    }
+
+    let refusal = "fit-map: group map: pins are in the way: 3 host IDs needed, \
+        3 available but not in a row; a range of 5 would do\n";
+    let groups = "200000:4,pin=0:200001:1";
+    assert_eq!(
+        fit_map(&["groups", "100000:65536", groups, "2", &layer.path()]),
+        (1, "".into(), refusal.into())
+    );
+}
+
+#[test]
 fn names_a_bad_pin_before_a_missing_layer() {
     let refusal = "fit-map: group map: the pin (0, 1000, 0) is empty\n";
     assert_eq!(

@@ -108,8 +108,13 @@ fn half_a_million_extents_go_past_half_a_million_pins_in_the_range() {
 
     map.host.count -= 1;
     match fit_pinned_ids(&ids, &map, 1_000_000) {
-        Err(Error::Failed(MapProblem::PinsInTheWay(PinsInTheWay { needed, available }))) => {
-            assert_eq!((needed, available), (1_000_000, 1_249_999))
+        Err(Error::Failed(MapProblem::PinsInTheWay(error))) => {
+            let expected = PinsInTheWay {
+                needed: 1_000_000,
+                available: 1_249_999,
+                least_count: Some(1_750_000),
+            };
+            assert_eq!(error, expected)
         }
         other => panic!("{other:?}"),
     }
