@@ -15,7 +15,7 @@ fn main() -> Result<(), stet::BoxError> {
     let host = HostRange { start: 100_000, count: 65_536 };
 
     // In async code, await it on any executor instead.
-    let map = stet::block_on(fit_layers(&layers, &host, 340))?;
+    let map = stet::block_on(fit_layers(&layers, &host, 124))?;
     for extent in &map.extents {
         println!("{} {} {}", extent.container_start, extent.host_start, extent.count);
     }
@@ -27,7 +27,7 @@ fn main() -> Result<(), stet::BoxError> {
 - `fit_layers(folders, host, max_extents)` scans and fits. Owners and groups share one map, which serves as both `uid_map` and `gid_map`. The scan runs on the thread that polls it, and gives way to other futures between files. Dropping the future stops it.
 - `fit_ids(ids, host, max_extents)` fits a set of IDs that you already have.
 
-Both fail with `HostRangeTooSmall { needed, available }` if no map fits. `fit_layers` also fails with an `IoError` that names the path, if part of a layer can't be examined.
+Both fail with `HostRangeTooSmall { needed, available }` if no map within the limit fits. If gaps were merged, a higher limit may do instead of a longer range. `fit_layers` also fails with an `IoError` that names the path, if part of a layer can't be examined.
 
 ### Two maps, with pins
 A pin is an entry that you dictate, such as the container's root mapped to your own ID. Its host IDs may lie inside the range or outside it. Extra IDs count as in use whether or not a file has them.
@@ -43,7 +43,7 @@ let groups = MapRequest {
     extra_ids: [].into(),
     pins: vec![Pin { container_start: 0, host_start: 100, count: 1 }],
 };
-let maps = fit_rootless(&layers, &users, &groups, 340).await?;
+let maps = fit_rootless(&layers, &users, &groups, 100).await?;
 // maps.users is for uid_map, and maps.groups for gid_map.
 ```
 
@@ -54,8 +54,8 @@ The fitted extents take consecutive host IDs, from the lowest ID of the range th
 
 `fit_pinned_ids` fails with a `MapProblem`, which is the first of these that applies:
 - `BadPin { pin, fault }`: a pin is empty, reaches ID 4294967295, or shares a container ID or a host ID with another pin.
-- `LimitTooSmall { needed, given }`: every map with these pins has at least `needed` entries. The range may still be too small at that limit.
-- `HostRangeTooSmall { needed, available }`: the fitted extents need more IDs than are available, which are those of the range that no pin has.
+- `LimitTooSmall { needed, given }`: every map with these pins has at least `needed` entries. That least limit is also the most wasteful, since it merges every gap that it can, so allow more. The range may still be too small at that limit.
+- `HostRangeTooSmall { needed, available }`: the fitted extents need more IDs than are available, which are those of the range that no pin has. If gaps were merged, `needed` counts their IDs too, so try a higher limit before you ask for a longer range.
 - `PinsInTheWay { needed, available, least_count }`: enough IDs are available, but pins break them up, and the fitted extents don't fit between those, whole and in order. Another map might fit, with its extents split or reordered, or merged across other gaps that are just as wide. The library doesn't look for one. `least_count` is the count of the shortest range that would do, with the same start, pins and limit, or `None` if no valid range from that start would. A higher limit may do instead, but only if gaps were merged.
 
 `fit_rootless` fails with a `MapError { map, problem }`, which says which map the problem is about, or with an `IoError`. It reports a bad pin before any scan, then a layer that can't be read, then the user map, and last the group map. So once the user map is mended, the group map may still fail.
@@ -75,17 +75,25 @@ fn carried_over(request: &MapRequest, old: &IdMap) -> MapRequest {
 
 let users = carried_over(&users, &maps.users);
 let groups = carried_over(&groups, &maps.groups);
-let next_maps = fit_rootless(&next_layers, &users, &groups, 340).await?;
+let next_maps = fit_rootless(&next_layers, &users, &groups, 124).await?;
 ```
 
 - The old entries replace your pins, since they already include them. A pin that's given twice is refused.
-- They count against the limit and are never merged, so a map that has reached its limit has no room for a new extent. Fit the first version with a lower limit than the kernel's, and raise it later. `LimitTooSmall` says how far.
-- `wasted` counts only the newly fitted extents.
+- They count against the limit and are never merged, so a map that has reached its limit has no room for a new extent. Fit the first version with a limit below 124, to leave room, and raise it later.
+- **Allow more entries than `LimitTooSmall` asks for, and look at `wasted` before you keep a map.** The least limit is the most wasteful, and an entry that you keep holds its host IDs for good. `wasted` counts only the newly fitted extents, so no later call shows that waste again.
+- **Never raise the limit above 124,** in any version, and the map's text always fits the kernel's page. A lower limit can't shorten the entries that are carried over, so once they're too long, only fitting afresh helps.
+
+For example, say that the old map is (0, 1000, 1), (1, 100000, 1), (8, 100001, 1) and (33, 100002, 1), and the new IDs are 101 and 65534. Limit 4 fails, and says that 5 would do.
+
+| Limit | New entries | Wasted | Left of the range 100000:65536 | With the range 100000:5 |
+|-|-|-|-|-|
+| 5 | (101, 100003, 65434) | 65,432 | 99 | fails: 65,434 needed, 2 available |
+| 6 | (101, 100003, 1), (65534, 100004, 1) | 0 | 65,531 | the same map |
 
 ### For every call
 Scan from outside the container's user namespace, since inside one the kernel reports each unmapped owner as 65534. The layers have to have the image's own IDs on disk, and not ones that an earlier map has shifted.
 
-Linux takes up to 340 entries, but only if their text is shorter than a page, usually 4,096 bytes. The library doesn't check that. If the kernel refuses a long map, pass a lower limit: 124 entries always fit.
+Linux takes up to 340 entries, but only if their text is shorter than a page, usually 4,096 bytes. The library doesn't check that. A line takes at most 33 bytes, so 124 entries always fit. If the kernel refuses a longer map, a lower limit can merge its fitted extents, but not its pins.
 
 ### Limit a scan's memory
 A scan holds all the names of the folders that it's in, so a huge folder takes a lot of memory: about 16 MB for 200,000 short names. To guard against that, limit the call:

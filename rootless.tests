@@ -80,6 +80,20 @@ test "an old map's entries stay where they are, and new IDs come after them" {
   expect pinned_map(ids, request, 6) == "the limit is too low: 7 entries needed, 6 allowed"
 }
 
+test "the least limit is the most wasteful, and one more entry may do instead of a longer range" {
+  ids: List<Id> = [101, 65_534]
+  pins: List<Triple> = [(0, 1000, 1), (1, 100_000, 1), (8, 100_001, 1), (33, 100_002, 1)]
+  kept = "(0, 1000, 1) (1, 100000, 1) (8, 100001, 1) (33, 100002, 1)"
+  long = request_of(100_000, 65_536, pins)
+  expect pinned_map(ids, long, 4) == "the limit is too low: 5 entries needed, 4 allowed"
+  expect pinned_map(ids, long, 5) == "{kept} (101, 100003, 65434) wastes 65432"
+  expect pinned_map(ids, long, 6) == "{kept} (101, 100003, 1) (65534, 100004, 1) wastes 0"
+
+  short = request_of(100_000, 5, pins)
+  expect pinned_map(ids, short, 5) == "too few host IDs: 65434 needed, 2 available"
+  expect pinned_map(ids, short, 6) == pinned_map(ids, long, 6)
+}
+
 const old_users: List<Triple> = [(0, 1000, 1), (33, 100_000, 69), (65_534, 100_069, 1)]
 
 test "pins may fill the range, and then no IDs are available" {
