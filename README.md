@@ -93,6 +93,8 @@ For example, say that the old map is (0, 1000, 1), (1, 100000, 1), (8, 100001, 1
 ### For every call
 Scan from outside the container's user namespace, since inside one the kernel reports each unmapped owner as 65534. The layers have to have the image's own IDs on disk, and not ones that an earlier map has shifted.
 
+A scan reads only owners and groups, so **an ID that's only in an ACL is left out,** with no error. If a folder is owned by 0:0, and its ACL lets group 4 read it, the group map has only ID 0, and group 4 doesn't exist in the container. To cure that, give `fit_rootless` the ID among that map's `extra_ids`. `fit_layers` takes none.
+
 Linux takes up to 340 entries, but only if their text is shorter than a page, usually 4,096 bytes. The library doesn't check that. A line takes at most 33 bytes, so 124 entries always fit. If the kernel refuses a longer map, a lower limit can merge its fitted extents, but not its pins.
 
 ### Limit a scan's memory

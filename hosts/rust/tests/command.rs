@@ -3,6 +3,7 @@
 mod common;
 
 use common::Layer;
+use std::ffi::{c_char, c_int, CString};
 use std::process::Command;
 
 /// Returns the exit code, the standard output and the standard error.
@@ -66,6 +67,56 @@ fn prints_the_user_map_or_the_group_map() {
         fit_map(&["users", users, "200000:5,pin=0:100:1", "3", &layer.path()]),
         (1, "".into(), refusal.into())
     );
+}
+
+/// Gives the folder an ACL, as `setfacl -m g:GROUP:r` would.
+fn let_group_read(folder: &str, group: u32) {
+    extern "C" {
+        fn setxattr(
+            path: *const c_char,
+            name: *const c_char,
+            value: *const u8,
+            size: usize,
+            flags: c_int,
+        ) -> c_int;
+    }
+
+    // After the version come the owner, the owning group, the named group, the mask and the others.
+    let no_id = u32::MAX;
+    let mut acl = 2u32.to_le_bytes().to_vec();
+    for (tag, rights, id) in [
+        (1, 7, no_id),
+        (4, 5, no_id),
+        (8, 4, group),
+        (16, 5, no_id),
+        (32, 0, no_id),
+    ] {
+        acl.extend(u16::to_le_bytes(tag));
+        acl.extend(u16::to_le_bytes(rights));
+        acl.extend(id.to_le_bytes());
+    }
+
+    let (path, name) = (CString::new(folder).unwrap(), c"system.posix_acl_access");
+    let status = unsafe { setxattr(path.as_ptr(), name.as_ptr(), acl.as_ptr(), acl.len(), 0) };
+    assert_eq!(status, 0, "{}", std::io::Error::last_os_error());
+}
+
+#[test]
+#[ignore = "needs root"]
+fn an_id_that_is_only_in_an_acl_is_mapped_only_as_an_extra_id() {
+    let layer = Layer::new("acl");
+    std::fs::create_dir(layer.0.join("journal")).unwrap();
+    let_group_read(&format!("{}/journal", layer.path()), 4);
+
+    for (groups, map) in [
+        ("200000:65536", "0 200000 1\n"),
+        ("200000:65536,extra=4", "0 200000 1\n4 200001 1\n"),
+    ] {
+        assert_eq!(
+            fit_map(&["groups", "100000:65536", groups, "340", &layer.path()]),
+            (0, map.into(), "host IDs wasted: 0\n".into())
+        );
+    }
 }
 
 #[test]
