@@ -8,8 +8,6 @@ proof fn each_wall_costs_a_span(sorted: [Id], gaps: [u32], walls: [Span], at: In
   require are_clear(spans, walls), every id in sorted { is_covered(id, spans) }
   claim 1 + gaps[..at].count(gap => gap == walled) <= spans.count(span => span.first <= sorted[at])
 
-  prove is_covered(sorted[at], spans)
-
   if at > 0 { each_wall_costs_a_span(sorted, gaps, walls, at - 1, spans) }
 }
 
