@@ -4,7 +4,7 @@
 // reaches its limit during that copy, the original is never freed. So folders are only listed in
 // batches, whose size is bounded, and each batch is only asked for once it's sure to fit.
 
-import system { OpenFile }
+import system { OpenFile, OpenMode }
 import unix { Entry, FileInfo }
 
 // A batch is what the kernel fits in 8 KiB, and takes under 20 KiB here. But a call's memory grows
@@ -12,7 +12,7 @@ import unix { Entry, FileInfo }
 // fails if this is too little.
 const room_for_a_batch = 96 << 10
 
-// Provide this around a walk. It changes how folders are listed, and passes all else on.
+// Provide this around a walk. It changes how folders are listed.
 pub data InBatches {}
 
 pub InBatches is FileInfo {
@@ -22,7 +22,10 @@ pub InBatches is FileInfo {
     next_batch(folder, start)
   }
 
-  forward stat, stat_of, id_of, open_parent, read_link_in, disk_space, get_attribute
+  // A walk doesn't call this, and passing it on would give the library the reach to write.
+  fn open_parent(self, _path: Path, _how: OpenMode) -> FileInfo.open_parent { :failed(:denied) }
+
+  forward stat, stat_of, id_of, read_link_in, disk_space, get_attribute
   forward read_attributes, check_access, has_writer_in, real_path_of, take_cause, forget_causes
   forward are_new_files_private
 }
