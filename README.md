@@ -105,7 +105,9 @@ let limits = stet::Limits::new().memory(64 << 20);
 let map = limits.over(fit_layers(&layers, &host, 124)).await?;
 ```
 
-A call that reaches its limit fails as `TooLarge`, and gives all its memory back, so repeating it doesn't grow your process. For that, a scan needs 96 KiB to spare whenever it lists a folder, so even the smallest layer needs a limit of about 110 KiB.
+A call that reaches its limit fails as `TooLarge`, and frees all its memory, so repeating it doesn't keep growing your process. For that, a scan needs 96 KiB to spare whenever it lists a folder, so even the smallest layer needs a limit of about 110 KiB.
+
+The allocator may keep freed memory for later calls, and the library can't make it return that to the system. So a process may grow over its first few scans, by about as much as one scan uses, and then it levels off. On one machine, it settled at 7 MB with a limit of 4 MB, and at 97 MB with a limit of 90 MB. To keep less, set a lower limit.
 
 ## The demo
 hosts/rust is a small command that prints the map as `uid_map` lines. Its arguments are the host range, the limit on extents and the layers. Build the crate first, and then try it on any folder that you can read:
