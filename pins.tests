@@ -37,3 +37,10 @@ test "a pin that's given twice clashes with itself" {
   expect verdict([pin_of(0, 1000, 1), pin_of(0, 1000, 1)])
     == "the pin (0, 1000, 1) shares a container ID with the pin (0, 1000, 1)"
 }
+
+test "a pin's own fault comes before any clash, and a clash in the container before the host" {
+  expect verdict([pin_of(0, 1000, 2), pin_of(1, 1001, 1)])
+    == "the pin (1, 1001, 1) shares a container ID with the pin (0, 1000, 2)"
+  expect verdict([pin_of(0, 1000, 2), pin_of(1, 2000, 1), pin_of(9, 3000, 0)])
+    == "the pin (9, 3000, 0) is empty"
+}

@@ -180,6 +180,29 @@ test "the range that would do is for the map that's tried, though one that ties 
     == "(0, 100000, 1) (2, 100004, 3) (9, 100003, 1) wastes 1"
 }
 
+test "when pins are in the way, a higher limit may do instead of a longer range" {
+  ids: List<Id> = [0, 2, 4]
+  request = request_of(100_000, 5, [(9, 100_003, 1)])
+  expect pinned_map(ids, request, 3) == in_the_way(4, 4, 7)
+  expect pinned_map(ids, request, 4)
+    == "(0, 100000, 1) (2, 100001, 1) (4, 100002, 1) (9, 100003, 1) wastes 0"
+}
+
+test "an extra ID that joins two extents can put a pin in their way" {
+  pins: List<Triple> = [(0, 100_001, 1)]
+  expect pinned_map([10, 12], request_of(100_000, 4, pins), 340)
+    == "(0, 100001, 1) (10, 100000, 1) (12, 100002, 1) wastes 0"
+  expect pinned_map([10, 12], request_of(100_000, 4, pins, [11]), 340) == in_the_way(3, 3, 5)
+}
+
+test "an extent moves past a pin that's partly in the range, and then past the next" {
+  ids: List<Id> = [10, 11, 12]
+  pins: List<Triple> = [(0, 99_998, 4), (20, 100_004, 1)]
+  expect pinned_map(ids, request_of(100_000, 6, pins), 340) == in_the_way(3, 3, 8)
+  expect pinned_map(ids, request_of(100_000, 8, pins), 340)
+    == "(0, 99998, 4) (10, 100005, 3) (20, 100004, 1) wastes 0"
+}
+
 test "a range that would do may reach the highest host ID, but not the reserved one" {
   ids: List<Id> = [10, 11, 12]
   expect pinned_map(ids, request_of(4_294_967_290, 4, [(0, 4_294_967_291, 1)]), 2)

@@ -6,15 +6,20 @@ use common::Layer;
 use std::ffi::{c_char, c_int, CString};
 use std::process::Command;
 
+const PROGRAM: &str = env!("CARGO_BIN_EXE_fit-map");
+
 /// Returns the exit code, the standard output and the standard error.
-fn fit_map(args: &[&str]) -> (i32, String, String) {
-    let program = env!("CARGO_BIN_EXE_fit-map");
+fn run(program: &str, args: &[&str]) -> (i32, String, String) {
     let output = Command::new(program).args(args).output().unwrap();
     (
         output.status.code().unwrap(),
         String::from_utf8(output.stdout).unwrap(),
         String::from_utf8(output.stderr).unwrap(),
     )
+}
+
+fn fit_map(args: &[&str]) -> (i32, String, String) {
+    run(PROGRAM, args)
 }
 
 #[test]
@@ -36,6 +41,22 @@ fn prints_the_map_or_how_many_ids_it_needs() {
     assert_eq!(
         fit_map(&["100000:1000", "2", &base.path(), &app.path()]),
         (1, "".into(), refusal.into())
+    );
+}
+
+#[test]
+#[ignore = "needs root"]
+fn scans_a_tree_that_is_deeper_than_it_may_have_files_open() {
+    let layer = Layer::new("chain");
+    for depth in 1..=300 {
+        let file = format!("{}side/file", "next/".repeat(depth));
+        layer.add_owned(file, depth as u32, 0);
+    }
+
+    let script = r#"ulimit -n 64 && exec "$0" 100000:65536 340 "$1""#;
+    assert_eq!(
+        run("sh", &["-c", script, PROGRAM, &layer.path()]),
+        (0, "0 100000 301\n".into(), "host IDs wasted: 0\n".into())
     );
 }
 
@@ -241,6 +262,26 @@ fn names_a_missing_layer() {
         fit_map(&["1:1", "1", "no-such-layer"]),
         (1, "".into(), refusal.into())
     );
+}
+
+#[test]
+fn prints_no_lines_for_no_ids() {
+    assert_eq!(
+        fit_map(&["ids", "100000:65536", "1"]),
+        (0, "".into(), "host IDs wasted: 0\n".into())
+    );
+}
+
+#[test]
+fn arguments_that_the_library_rejects_are_a_failure() {
+    for args in [
+        ["ids", "100000:65536", "0", "1"],
+        ["ids", "100000:65536", "1", "4294967295"],
+        ["ids", "4294967290:6", "1", "1"],
+    ] {
+        let (code, output, _) = fit_map(&args);
+        assert_eq!((code, output.as_str()), (1, ""), "{args:?}");
+    }
 }
 
 #[test]

@@ -75,11 +75,33 @@ fn scan(call: Call, layers: &[String], memory: u64) -> impl Future<Output = Endi
     })
 }
 
-fn maps_only_root(ending: &Ending) -> bool {
+fn has_entries(ending: &Ending, expected: &[(u32, u32, u32)]) -> bool {
     matches!(ending, Ending::Maps(maps) if maps.iter().all(|map| {
-        let entries = map.extents.iter();
-        entries.map(|e| (e.container_start, e.host_start, e.count)).eq([(0, 100_000, 1)])
+        let entries = map.extents.iter().map(|e| (e.container_start, e.host_start, e.count));
+        entries.eq(expected.iter().copied())
     }))
+}
+
+fn maps_only_root(ending: &Ending) -> bool {
+    has_entries(ending, &[(0, 100_000, 1)])
+}
+
+#[test]
+#[ignore = "needs root"]
+fn a_small_layer_is_too_large_for_64_kib_and_fits_in_128() {
+    let _turn = take_turn();
+    let layer = Layer::new("small");
+    for group in 10..=12 {
+        layer.add_owned(group.to_string(), 0, group);
+    }
+
+    let layers = [layer.path()];
+    let within = |memory| block_on(scan(Call::Pooled, &layers, memory));
+    assert_eq!(within(64 << 10), Ending::TooLarge);
+    assert!(has_entries(
+        &within(128 << 10),
+        &[(0, 100_000, 1), (10, 100_001, 3)]
+    ));
 }
 
 /// Checks that the process stays about the size that it was after the tenth call.
