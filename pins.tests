@@ -44,3 +44,10 @@ test "a pin's own fault comes before any clash, and a clash in the container bef
   expect verdict([pin_of(0, 1000, 2), pin_of(1, 2000, 1), pin_of(9, 3000, 0)])
     == "the pin (9, 3000, 0) is empty"
 }
+
+test "the pins' spans are in ascending order on either side" {
+  pins = [pin_of(9, 100, 1), pin_of(0, 0xffff_fffd, 2)]
+  expect spans_on(:container, pins) == [Span { first: 0, last: 1 }, Span { first: 9, last: 9 }]
+  expect spans_on(:host, pins)
+    == [Span { first: 100, last: 100 }, Span { first: 0xffff_fffd, last: 0xffff_fffe }]
+}
