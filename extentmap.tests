@@ -45,14 +45,6 @@ test "the highest host ID can be used" {
   expect lines(map) == ["3 4294967293 1", "8 4294967294 1"]
 }
 
-test "extents go past taken host IDs, whole and in order, until the range runs out" {
-  cover = spans.cover(set_of([0, 10, 11, 12, 20]), [], 3)
-  taken = [Span { first: 99, last: 100 }, Span { first: 103, last: 103 }]
-  placed = place(cover, HostRange { start: 100, count: 8 }, taken)
-  expect placed is some(extents) and extents.map(extent => extent.host_start) == [101, 104, 107]
-  expect place(cover, HostRange { start: 100, count: 7 }, taken) is none
-}
-
 test "layers are scanned and fitted" with Fs, Disk, FileInfo, FileControl = FakeDisk.new() {
   io.make_folders("base/www")
   io.make_folders("app/home")

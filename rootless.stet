@@ -360,17 +360,17 @@ export fn fit_pinned_ids(ids: Set<Id>, request: MapRequest, max_extents: Limit) 
 
   taken = pin_rules.spans_on(:host, request.pins)
   needed = u32(cover.sum(span => span.size()))
-  available = spans.clear_count(request.host.start, request.host.count, taken)
+  available = placing.clear_count(request.host.start, request.host.count, taken)
   proof clear_ids_are_free(taken, request)
   if needed > available {
     fail :host_range_too_small(HostRangeTooSmall { needed, available })
   }
 
-  fitted = place(cover, request.host, taken) else {
+  fitted = placing.place(cover, request.host, taken) else {
     prove cannot_be_placed(cover, request) by { no_clear_starts_are_free(cover, taken, request) }
     prove completes_pins(cover, unpinned, request.pins, max_extents)
     prove is_fewest_beside_pins(needed, unpinned, request.pins, max_extents)
-    least_count = shortest_range(cover, request.host.start, taken)
+    least_count = placing.shortest_range(cover, request.host.start, taken)
     fail :pins_in_the_way(PinsInTheWay { needed, available, least_count })
   }
 
@@ -393,16 +393,6 @@ export fn fit_pinned_ids(ids: Set<Id>, request: MapRequest, max_extents: Limit) 
   prove are_merged_around_pins(fitted, unpinned, request.pins)
 
   IdMap { extents, wasted: u32(needed - unpinned.size) }
-}
-
-// Returns the count of the shortest range from `start` in which the spans can be placed, if any.
-fn shortest_range(cover: [Span], start: Id, taken: [Span]) -> u32? {
-  proved require spans.are_ascending(cover) and spans.are_ascending(taken)
-
-  // A range's length decides whether the spans fit, but not where they go.
-  extents = try place(cover, HostRange { start, count: 0xffff_ffff - start }, taken)
-  last = extents.last() else return 0
-  last.host_start + last.count - start
 }
 
 spec fn are_walls_of(walls: [Span], pins: [Pin]) -> Bool {
@@ -489,7 +479,7 @@ pub proof fn the_same_request_gets_the_same_map(
     same_unpinned = unpinned_ids(same_ids, same, walls)
     unpinned_ids_agree(unpinned, same_unpinned, ids, same_ids, request, same)
     spans.order_is_ignored(unpinned, same_unpinned, walls, room)
-    if place(
+    if placing.place(
       spans.cover(unpinned, walls, room),
       request.host,
       pin_rules.spans_on(:host, request.pins),
@@ -575,11 +565,11 @@ pub proof fn just_the_ranges_of_the_least_count_or_more_succeed(
     spans.order_is_ignored(unpinned, same_unpinned, walls, room)
     cover = spans.cover(unpinned, walls, room)
     taken = pin_rules.spans_on(:host, request.pins)
-    just_the_long_enough_ranges_fit(cover, request.host, taken)
-    just_the_long_enough_ranges_fit(cover, again.host, taken)
+    placing.just_the_long_enough_ranges_fit(cover, request.host, taken)
+    placing.just_the_long_enough_ranges_fit(cover, again.host, taken)
     if request.host.count <= again.host.count {
       start = request.host.start
-      a_longer_range_has_no_fewer_clear_ids(
+      placing.a_longer_range_has_no_fewer_clear_ids(
         start,
         start + request.host.count,
         start + again.host.count,

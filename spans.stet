@@ -4,10 +4,10 @@
 // A gap is either merged, which wastes its IDs, or left open, which starts another span. So n spans
 // allow n - 1 open gaps, and those should be the widest.
 //
-// A wall is a span that the cover mustn't touch. A gap with a wall in it can't be merged, so it
-// counts as wider than any other.
+// A wall is a pin's span of container IDs, which the cover mustn't touch. A gap with a wall in it
+// can't be merged, so it counts as wider than any other.
 
-part proofs/clear, proofs/fewest, proofs/smallest, proofs/ties
+part proofs/fewest, proofs/smallest, proofs/ties
 
 // A user or group ID. The kernel reserves the largest u32 to mean "no ID", and refuses to map it.
 pub type Id = u32 where it < 0xffff_ffff
@@ -40,9 +40,9 @@ pub spec fn is_cover(spans: [Span], ids: Set<Id>, limit: Int) -> Bool {
   spans.size <= limit and every id in ids { is_covered(id, spans) }
 }
 
-// No wall has any of the IDs from `first` to `last`.
-pub spec fn is_clear(first: Int, last: Int, walls: [Span]) -> Bool {
-  every wall in walls { wall.last < first or last < wall.first }
+// None of the spans has any of the IDs from `first` to `last`.
+pub spec fn is_clear(first: Int, last: Int, spans: [Span]) -> Bool {
+  every span in spans { span.last < first or last < span.first }
 }
 
 pub spec fn are_clear(spans: [Span], walls: [Span]) -> Bool {
@@ -97,37 +97,6 @@ pub fn touches_a_wall(first: Id, last: Id, walls: [Span]) -> Bool {
 
   next = walls.partition_point(wall => wall.last < first)
   next < walls.size and walls[next].first <= last
-}
-
-// Returns the lowest start, from `from` on, of `size` IDs in a row that touch no wall.
-pub fn first_room(from: Size, size: Size, walls: [Span]) -> Size {
-  proved require are_ascending(walls) and size >= 1
-  claim result >= from and is_clear(result, result + size - 1, walls)
-  claim every start in from..result { not is_clear(start, start + size - 1, walls) }
-
-  var room = from
-  for wall in walls[walls.partition_point(wall => wall.last < from)..] {
-    if room + size <= wall.first { break }
-    room = Int(wall.last) + 1
-  }
-
-  room
-}
-
-// Returns how many of the `size` IDs from `from` on are in no wall.
-pub fn clear_count(from: Id, size: u32, walls: [Span]) -> u32 {
-  proved require are_ascending(walls)
-  claim result == range_list(from, from + size).count(id => is_clear(id, id, walls))
-
-  end = Int(from) + size
-  proof walls_take_their_overlaps(from, end, walls)
-  prove every done in 0..=walls.size {
-    0 <= walls[..done].sum(wall => overlap(wall, from, end)) <= size
-  } by {
-    walls_take_their_overlaps(from, end, walls[..done])
-  }
-
-  u32(size - walls.sum(wall => max(min(Int(wall.last) + 1, end) - max(wall.first, from), 0)))
 }
 
 // Returns the spans in ascending order. Of gaps that are equally wide, the lowest stay open. If no

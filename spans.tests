@@ -27,16 +27,6 @@ test "the lowest and the highest ID" {
   expect bounds([0, 0xffff_fffe], Size.max_items()) == [(0, 0), (0xffff_fffe, 0xffff_fffe)]
 }
 
-test "the first room is past each wall that's in the way, and may fill a gap exactly" {
-  walls = [Span { first: 2, last: 4 }, wall_at(5), wall_at(9), wall_at(0xffff_fffe)]
-  expect first_room(0, 2, walls) == 0
-  expect first_room(0, 3, walls) == 6
-  expect first_room(0, 4, walls) == 10
-  expect first_room(3, 1, walls) == 6
-  expect first_room(8, 1, walls) == 8
-  expect first_room(0xffff_fffd, 2, walls) == 0xffff_ffff
-}
-
 test "a gap with a wall stays open, however narrow it is" {
   expect bounds([0, 999, 1001, 5000], 3, [wall_at(1000)]) == [(0, 999), (1001, 1001), (5000, 5000)]
   expect bounds([0, 999, 1001, 5000], 2, [wall_at(1000)]) == [(0, 999), (1001, 5000)]

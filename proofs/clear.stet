@@ -1,16 +1,16 @@
-// Why a range's clear IDs can be counted a wall at a time.
+// Why a range's clear IDs can be counted by subtracting each taken span's share.
 
-part of spans
+part of placing
 
-spec fn overlap(wall: Span, from: Int, end: Int) -> Int {
-  max(min(wall.last + 1, end) - max(wall.first, from), 0)
+spec fn overlap(span: Span, from: Int, end: Int) -> Int {
+  max(min(span.last + 1, end) - max(span.first, from), 0)
 }
 
-proof fn walls_take_their_overlaps(from: Int, end: Int, walls: [Span]) {
-  require from <= end, are_ascending(walls)
+proof fn spans_take_their_overlaps(from: Int, end: Int, taken: [Span]) {
+  require from <= end, spans.are_ascending(taken)
   decreases end - from
-  claim range_list(from, end).count(id => is_clear(id, id, walls))
-    == end - from - walls.sum(wall => overlap(wall, from, end))
+  claim range_list(from, end).count(id => spans.is_clear(id, id, taken))
+    == end - from - taken.sum(span => overlap(span, from, end))
 
-  if from < end { walls_take_their_overlaps(from, end - 1, walls) }
+  if from < end { spans_take_their_overlaps(from, end - 1, taken) }
 }

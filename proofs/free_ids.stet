@@ -26,7 +26,7 @@ proof fn clear_ids_are_free(taken: [Span], request: MapRequest) {
 }
 
 proof fn lowest_clear_is_in_order(fitted: [Extent], taken: [Span], request: MapRequest) {
-  require tell_what_is_free(taken, request), are_lowest_clear(fitted, request.host, taken)
+  require tell_what_is_free(taken, request), placing.are_lowest_clear(fitted, request.host, taken)
   require every extent in fitted { is_allowed(extent, request.host) }
   claim are_placed_in_order(fitted, request) and are_consecutive_if_free(fitted, request)
 
@@ -56,6 +56,9 @@ proof fn a_free_block_is_packed(fitted: [Extent], done: Int, lowest: Int, reques
 
 proof fn no_clear_starts_are_free(cover: [Span], taken: [Span], request: MapRequest) {
   require tell_what_is_free(taken, request)
-  require every starts: List<Int> { not are_clear_starts(starts, cover, request.host, taken) }
+  require every starts: List<Int> {
+    not placing.are_clear_starts(starts, cover, request.host, taken)
+  }
+
   claim cannot_be_placed(cover, request)
 }
