@@ -37,32 +37,8 @@ spec fn is_inside(id: Int, extent: Extent) -> Bool {
   extent.container_start <= id < extent.container_start + extent.count
 }
 
-// Some map within the limit covers the IDs with `count` host IDs, and none does with fewer.
-spec fn is_fewest_needed(count: Int, ids: Set<Id>, limit: Int) -> Bool {
-  (any map: List<Span> {
-    spans.is_cover(map, ids, limit) and spans.total_size(map) == count
-  })
-    and every map: List<Span> {
-      if spans.is_cover(map, ids, limit) { count <= spans.total_size(map) }
-    }
-}
-
 spec fn share_an_extent(low: Id, high: Id, extents: [Extent]) -> Bool {
   any extent in extents { is_inside(low, extent) and is_inside(high, extent) }
-}
-
-// This settles which of several equally small maps it is. Consecutive IDs are never parted, and a
-// gap that's left open is wider than each merged one, or as wide and lower.
-spec fn are_merged_in_order(extents: [Extent], ids: Set<Id>) -> Bool {
-  every low: Id, high: Id {
-    if spans.are_neighbors(low, high, ids) and not share_an_extent(low, high, extents) {
-      high - low > 1 and every from: Id, to: Id {
-        if spans.are_neighbors(from, to, ids) and share_an_extent(from, to, extents) {
-          high - low > to - from or (high - low == to - from and low < from)
-        }
-      }
-    }
-  }
 }
 
 spec fn is_best_map(map: IdMap, ids: Set<Id>, host: HostRange, limit: Int) -> Bool {
@@ -71,8 +47,8 @@ spec fn is_best_map(map: IdMap, ids: Set<Id>, host: HostRange, limit: Int) -> Bo
     and are_packed_from(host.start, map.extents)
     and map.extents.size <= limit
     and (every extent in map.extents { is_allowed(extent, host) })
-    and is_fewest_needed(mapped_count(map.extents), ids, limit)
-    and are_merged_in_order(map.extents, ids)
+    and is_fewest_needed(mapped_count(map.extents), ids, [], limit)
+    and are_merged_around_pins(map.extents, ids, [])
     and map.wasted == mapped_count(map.extents) - ids.size
 }
 
@@ -89,7 +65,7 @@ export fn fit_layers(folders: [Text], host: HostRange, max_extents: Limit) waits
   claim if fails HostRangeTooSmall { needed, available } {
     any layers.used_ids(scanned) returned ids {
       scanned == folders
-        and is_fewest_needed(needed, ids.pooled(), max_extents)
+        and is_fewest_needed(needed, ids.pooled(), [], max_extents)
         and needed > host.count
         and available == host.count
     }
@@ -113,7 +89,9 @@ export fn fit_ids(ids: Set<Id>, host: HostRange, max_extents: Limit) -> IdMap
     fails HostRangeTooSmall {
   claim if succeeds { is_best_map(result, ids, host, max_extents) }
   claim if fails HostRangeTooSmall { needed, available } {
-    is_fewest_needed(needed, ids, max_extents) and needed > host.count and available == host.count
+    is_fewest_needed(needed, ids, [], max_extents)
+      and needed > host.count
+      and available == host.count
   }
 
   claim never panics

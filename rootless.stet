@@ -151,7 +151,7 @@ spec fn completes_pins(cover: [Span], unpinned: Set<Id>, pins: [Pin], limit: Int
 }
 
 // Some map with the pins takes `count` IDs from the range, and none within the limit takes fewer.
-spec fn is_fewest_beside_pins(count: Int, unpinned: Set<Id>, pins: [Pin], limit: Int) -> Bool {
+spec fn is_fewest_needed(count: Int, unpinned: Set<Id>, pins: [Pin], limit: Int) -> Bool {
   (any cover: List<Span> {
     completes_pins(cover, unpinned, pins, limit) and spans.total_size(cover) == count
   })
@@ -165,19 +165,13 @@ spec fn is_least_limit(limit: Int, unpinned: Set<Id>, pins: [Pin]) -> Bool {
     and every cover: List<Span> { not completes_pins(cover, unpinned, pins, limit - 1) }
 }
 
-// As `are_merged_in_order`, except that a gap with a pin in it may be open however narrow it is.
+// A gap with a pin in it can't be merged, so it may be open however narrow it is.
 spec fn are_merged_around_pins(fitted: [Extent], unpinned: Set<Id>, pins: [Pin]) -> Bool {
-  every low: Id, high: Id {
-    if spans.are_neighbors(low, high, unpinned)
-        and avoids_pins(low, high, pins)
-        and not share_an_extent(low, high, fitted) {
-      high - low > 1 and every from: Id, to: Id {
-        if spans.are_neighbors(from, to, unpinned) and share_an_extent(from, to, fitted) {
-          high - low > to - from or (high - low == to - from and low < from)
-        }
-      }
-    }
-  }
+  spans.follows_merge_order(
+    unpinned,
+    (low, high) => avoids_pins(low, high, pins),
+    (low, high) => share_an_extent(low, high, fitted),
+  )
 }
 
 // The entries go up in the container, and no two share an ID there or on the host.
@@ -213,7 +207,7 @@ spec fn is_best_pinned_map(map: IdMap, ids: Set<Id>, request: MapRequest, limit:
     and (every extent in fitted { is_allowed(extent, request.host) })
     and any unpinned: Set<Id> {
       are_unpinned(unpinned, ids, request)
-        and is_fewest_beside_pins(mapped_count(fitted), unpinned, request.pins, limit)
+        and is_fewest_needed(mapped_count(fitted), unpinned, request.pins, limit)
         and are_merged_around_pins(fitted, unpinned, request.pins)
         and map.wasted == mapped_count(fitted) - unpinned.size
     }
@@ -240,7 +234,7 @@ spec fn is_first_problem(
       and error.available == free_count(request)
       and any unpinned: Set<Id> {
         are_unpinned(unpinned, ids, request)
-          and is_fewest_beside_pins(error.needed, unpinned, request.pins, limit)
+          and is_fewest_needed(error.needed, unpinned, request.pins, limit)
       }
     :pins_in_the_way(error) => pin_rules.are_good(request.pins)
       and error.needed <= error.available
@@ -249,7 +243,7 @@ spec fn is_first_problem(
       and (if error.least_count is some(count) { request.host.start + count <= 0xffff_ffff })
       and any unpinned: Set<Id> {
         are_unpinned(unpinned, ids, request)
-          and is_fewest_beside_pins(error.needed, unpinned, request.pins, limit)
+          and is_fewest_needed(error.needed, unpinned, request.pins, limit)
           and any cover: List<Span> {
             completes_pins(cover, unpinned, request.pins, limit)
               and spans.are_ascending(cover)
@@ -369,7 +363,7 @@ export fn fit_pinned_ids(ids: Set<Id>, request: MapRequest, max_extents: Limit) 
   fitted = placing.place(cover, request.host, taken) else {
     prove cannot_be_placed(cover, request) by { no_clear_starts_are_free(cover, taken, request) }
     prove completes_pins(cover, unpinned, request.pins, max_extents)
-    prove is_fewest_beside_pins(needed, unpinned, request.pins, max_extents)
+    prove is_fewest_needed(needed, unpinned, request.pins, max_extents)
     least_count = placing.shortest_range(cover, request.host.start, taken)
     fail :pins_in_the_way(PinsInTheWay { needed, available, least_count })
   }
@@ -389,7 +383,7 @@ export fn fit_pinned_ids(ids: Set<Id>, request: MapRequest, max_extents: Limit) 
     inside_just_one(id, extents)
   }
 
-  prove is_fewest_beside_pins(needed, unpinned, request.pins, max_extents)
+  prove is_fewest_needed(needed, unpinned, request.pins, max_extents)
   prove are_merged_around_pins(fitted, unpinned, request.pins)
 
   IdMap { extents, wasted: u32(needed - unpinned.size) }

@@ -58,20 +58,31 @@ pub spec fn is_merged(low: Id, high: Id, spans: [Span]) -> Bool {
   any span in spans { span.first <= low and high <= span.last }
 }
 
-// A gap that's open with no wall in it isn't empty. Each merged gap is narrower than it, or as wide
-// and higher.
-pub spec fn are_merged_in_order(spans: [Span], ids: Set<Id>, walls: [Span]) -> Bool {
+// The merge order, which settles which of several equally small maps it is. A gap that could have
+// been merged is left open only if it isn't empty, and is wider than each merged one, or as wide
+// and lower. The two functions are given the IDs on either side of a gap.
+pub spec fn follows_merge_order(
+  ids: Set<Id>,
+  can_merge: fn(Id, Id) -> Bool,
+  are_merged: fn(Id, Id) -> Bool,
+) -> Bool {
   every low: Id, high: Id {
-    if are_neighbors(low, high, ids)
-        and is_clear(low, high, walls)
-        and not is_merged(low, high, spans) {
+    if are_neighbors(low, high, ids) and can_merge(low, high) and not are_merged(low, high) {
       high - low > 1 and every from: Id, to: Id {
-        if are_neighbors(from, to, ids) and is_merged(from, to, spans) {
-          to - from < high - low or (to - from == high - low and from > low)
+        if are_neighbors(from, to, ids) and are_merged(from, to) {
+          high - low > to - from or (high - low == to - from and low < from)
         }
       }
     }
   }
+}
+
+pub spec fn are_merged_around_walls(spans: [Span], ids: Set<Id>, walls: [Span]) -> Bool {
+  follows_merge_order(
+    ids,
+    (low, high) => is_clear(low, high, walls),
+    (low, high) => is_merged(low, high, spans),
+  )
 }
 
 spec fn is_increasing(sorted: [Id]) -> Bool {
@@ -105,7 +116,7 @@ pub fn cover(ids: Set<Id>, walls: [Span], limit: Size) -> List<Span> {
   proved require are_ascending(walls) and every id in ids { is_clear(id, id, walls) }
   claim is_cover(result, ids, result.size) and are_clear(result, walls) and are_ascending(result)
   claim if walls.is_empty() and limit >= 1 { result.size <= limit }
-  claim are_merged_in_order(result, ids, walls)
+  claim are_merged_around_walls(result, ids, walls)
   claim ids.size <= total_size(result) <= 0xffff_ffff
   claim every rival: List<Span> {
     if is_cover(rival, ids, rival.size) and are_clear(rival, walls) {

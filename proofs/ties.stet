@@ -24,7 +24,7 @@ proof fn open_gaps_are_in_order(
     is_merged(sorted[at], sorted[at + 1], spans) == not stays_open(gaps, at, width, open_ties)
   }
 
-  claim are_merged_in_order(spans, ids, walls)
+  claim are_merged_around_walls(spans, ids, walls)
 
   prove every low: Id, high: Id {
     if are_neighbors(low, high, ids) {
