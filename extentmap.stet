@@ -3,7 +3,8 @@
 must be proved
 must only panic explicitly
 
-part rootless, proofs/carrying, proofs/entries, proofs/free_ids, proofs/pin_order
+part laws, pinned_ids, problems, rootless, rules
+part proofs/carrying, proofs/entries, proofs/free_ids, proofs/pin_order
 
 import io
 import ./layers
@@ -24,32 +25,6 @@ pub data IdMap {
   extents: List<Extent>,
   // How many of the mapped IDs aren't in use. A pin's IDs don't count.
   wasted: u32,
-}
-
-// Even the smallest map within the limit takes `needed` host IDs.
-pub data HostRangeTooSmall { needed: u32, available: u32 }
-
-HostRangeTooSmall is Shown {
-  fn text(self) -> Text { "too few host IDs: {@needed} needed, {@available} available" }
-}
-
-spec fn is_inside(id: Int, extent: Extent) -> Bool {
-  extent.container_start <= id < extent.container_start + extent.count
-}
-
-spec fn share_an_extent(low: Id, high: Id, extents: [Extent]) -> Bool {
-  any extent in extents { is_inside(low, extent) and is_inside(high, extent) }
-}
-
-spec fn is_best_map(map: IdMap, ids: Set<Id>, host: HostRange, limit: Int) -> Bool {
-  (every id in ids { map.extents.count(extent => is_inside(id, extent)) == 1 })
-    and are_sorted_and_apart(map.extents)
-    and are_packed_from(host.start, map.extents)
-    and map.extents.size <= limit
-    and (every extent in map.extents { is_allowed(extent, host) })
-    and is_fewest_needed(mapped_count(map.extents), ids, [], limit)
-    and are_merged_around_pins(map.extents, ids, [])
-    and map.wasted == mapped_count(map.extents) - ids.size
 }
 
 // Scans the layer folders, and fits one map over all their owners and groups, as `fit_ids` does.
@@ -103,13 +78,4 @@ export fn fit_ids(ids: Set<Id>, host: HostRange, max_extents: Limit) -> IdMap
     else fail HostRangeTooSmall { needed: u32(needed), available: host.count }
 
   IdMap { extents, wasted: u32(needed - ids.size) }
-}
-
-// Files on the host keep their owners only if the map does. So it mustn't depend on the order of
-// the layers, or on the order in which a disk lists its files.
-pub proof fn the_same_ids_get_the_same_map(a: Set<Id>, b: Set<Id>, host: HostRange, limit: Limit) {
-  require a == b
-  claim if fit_ids(a, host, limit) returns map { fit_ids(b, host, limit) returns map }
-
-  spans.order_is_ignored(a, b, [], limit)
 }
