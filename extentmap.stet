@@ -4,7 +4,7 @@ must be proved
 must only panic explicitly
 
 part laws, pinned_ids, problems, rootless, rules
-part proofs/carrying, proofs/entries, proofs/free_ids, proofs/pin_order
+part proofs/carrying, proofs/entries, proofs/free_ids, proofs/pin_order, proofs/steps
 
 import io
 import ./layers

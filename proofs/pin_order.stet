@@ -2,6 +2,26 @@
 
 part of extentmap
 
+proof fn covers_agree(
+  ids: Set<Id>,
+  same_ids: Set<Id>,
+  request: MapRequest,
+  same: MapRequest,
+  limit: Limit,
+) {
+  require ids == same_ids, request.extra_ids == same.extra_ids
+  require pin_rules.are_good(request.pins), is_permutation(request.pins, same.pins)
+  claim pin_rules.are_good(same.pins)
+  claim cover_unpinned_ids(ids, request, limit) == cover_unpinned_ids(same_ids, same, limit)
+
+  pin_rules.order_is_ignored(:container, request.pins, same.pins)
+  walls = pin_rules.spans_on(:container, request.pins)
+  unpinned = unpinned_ids(ids, request, walls)
+  same_unpinned = unpinned_ids(same_ids, same, walls)
+  unpinned_ids_agree(unpinned, same_unpinned, ids, same_ids, request, same)
+  spans.order_is_ignored(unpinned, same_unpinned, walls, max(limit - walls.size, 0))
+}
+
 proof fn unpinned_ids_agree(
   a: Set<Id>,
   b: Set<Id>,
