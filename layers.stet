@@ -11,6 +11,8 @@ import ./spans { Id }
 
 pub data UsedIds { users: Set<Id>, groups: Set<Id> }
 
+fn UsedIds.empty() -> UsedIds { UsedIds { users: Set(), groups: Set() } }
+
 pub fn UsedIds.pooled(take self) -> Set<Id> {
   claim every id: Id {
     result.has(id) == ((old @users).has(id) or (old @groups).has(id))
@@ -19,27 +21,10 @@ pub fn UsedIds.pooled(take self) -> Set<Id> {
   (take @users).union(@groups)
 }
 
-// A lookup of a layer's folder, or of an entry below it, has given this owner.
-spec fn was_user_seen(id: Id) -> Bool {
-  (any file_details.metadata_of<io.Folder>(_) returned metadata { id == metadata.user })
-    or any file_trees.metadata_of(_) returned some(metadata) { id == metadata.user }
-}
-
-spec fn was_group_seen(id: Id) -> Bool {
-  (any file_details.metadata_of<io.Folder>(_) returned metadata { id == metadata.group })
-    or any file_trees.metadata_of(_) returned some(metadata) { id == metadata.group }
-}
-
 // Returns the owner and the group of each layer's folder and of everything below it. A layer's own
 // path may be a link, but a link inside a layer counts as itself, and isn't followed.
 pub fn used_ids(layers: [Text]) -> UsedIds fails io.Error {
-  claim if succeeds {
-    every id: Id { result.users.has(id) == was_user_seen(id) }
-  }
-
-  claim if succeeds {
-    every id: Id { result.groups.has(id) == was_group_seen(id) }
-  }
+  claim if succeeds { have_gained_what_was_seen(result, UsedIds.empty()) }
 
   // No layer is left out, and no entry's failure is passed over.
   claim if succeeds {
@@ -56,7 +41,7 @@ pub fn used_ids(layers: [Text]) -> UsedIds fails io.Error {
   claim never uses files except [add_layer]
   claim never panics
 
-  var ids = UsedIds { users: Set(), groups: Set() }
+  var ids = UsedIds.empty()
 
   // Looking up a file blocks the caller's thread, so a task for each layer would gain nothing.
   for layer in layers { add_layer(edit ids, path_of(layer)) }
@@ -69,17 +54,7 @@ pub fn used_ids(layers: [Text]) -> UsedIds fails io.Error {
 fn path_of(layer: Str) -> Path { system.any_path(system.decode_file_name(layer.bytes)) }
 
 fn add_layer(edit ids: UsedIds, layer: Path) fails io.Error {
-  claim if succeeds {
-    every id: Id {
-      ids.users.has(id) == ((old ids).users.has(id) or was_user_seen(id))
-    }
-  }
-
-  claim if succeeds {
-    every id: Id {
-      ids.groups.has(id) == ((old ids).groups.has(id) or was_group_seen(id))
-    }
-  }
+  claim if succeeds { have_gained_what_was_seen(ids, old ids) }
 
   // The layer's own folder is both looked up and walked.
   claim if succeeds {
@@ -113,8 +88,10 @@ fn add_layer(edit ids: UsedIds, layer: Path) fails io.Error {
   ]
 
   folder = io.Folder.open_to_read(layer)
-  add_owners(edit ids, file_details.metadata_of(folder))
+  add_owner_and_group(edit ids, file_details.metadata_of(folder))
 
+  // Left to itself, the walk asks for each folder's whole listing at once, which leaks if the call
+  // reaches its memory limit just then. This has it list in batches that are sure to fit.
   with FileInfo = listing.InBatches {} {
     file_trees.walk_in(folder, entry => {
       // Whatever an entry's kind, name or depth, it's examined, and the walk goes on below it.
@@ -131,18 +108,7 @@ fn add_layer(edit ids: UsedIds, layer: Path) fails io.Error {
 }
 
 fn add_entry(edit ids: UsedIds, entry: file_trees.WalkEntry) fails io.Error {
-  claim if succeeds {
-    every id: Id {
-      ids.users.has(id) == ((old ids).users.has(id) or was_user_seen(id))
-    }
-  }
-
-  claim if succeeds {
-    every id: Id {
-      ids.groups.has(id) == ((old ids).groups.has(id) or was_group_seen(id))
-    }
-  }
-
+  claim if succeeds { have_gained_what_was_seen(ids, old ids) }
   claim if succeeds { entry.event is not :failed(_) }
   claim if succeeds and entry.event is :found(_) { file_trees.metadata_of(entry) returned some(_) }
 
@@ -153,21 +119,15 @@ fn add_entry(edit ids: UsedIds, entry: file_trees.WalkEntry) fails io.Error {
     :found(_) => {
       // A file that has gone may only have been renamed, and then its IDs would be missed.
       metadata = file_trees.metadata_of(entry) else fail file_trees.error_at(entry, :missing)
-      add_owners(edit ids, metadata)
+      add_owner_and_group(edit ids, metadata)
     }
     :failed(reason) => fail file_trees.error_at(entry, reason)
     :leaving(_) => {}
   }
 }
 
-fn add_owners(edit ids: UsedIds, metadata: unix.Metadata) {
-  claim every id: Id {
-    ids.users.has(id) == ((old ids).users.has(id) or id == metadata.user)
-  }
-
-  claim every id: Id {
-    ids.groups.has(id) == ((old ids).groups.has(id) or id == metadata.group)
-  }
+fn add_owner_and_group(edit ids: UsedIds, metadata: unix.Metadata) {
+  claim have_gained(ids, old ids, id => id == metadata.user, id => id == metadata.group)
 
   ids.users.add(valid_id(metadata.user))
   ids.groups.add(valid_id(metadata.group))
@@ -176,4 +136,34 @@ fn add_owners(edit ids: UsedIds, metadata: unix.Metadata) {
 // For a file whose owner isn't a valid ID, the kernel reports its overflow ID instead.
 fn valid_id(number: Int) -> Id {
   Id.of(number) else panic("the kernel only reports valid IDs")
+}
+
+// Each set has what it had before and the IDs that are new to it, and no others.
+spec fn have_gained(
+  ids: UsedIds,
+  before: UsedIds,
+  is_new_user: fn(Id) -> Bool,
+  is_new_group: fn(Id) -> Bool,
+) -> Bool {
+  (every id: Id {
+    ids.users.has(id) == (before.users.has(id) or is_new_user(id))
+  })
+    and every id: Id {
+      ids.groups.has(id) == (before.groups.has(id) or is_new_group(id))
+    }
+}
+
+spec fn have_gained_what_was_seen(ids: UsedIds, before: UsedIds) -> Bool {
+  have_gained(ids, before, id => was_user_seen(id), id => was_group_seen(id))
+}
+
+// A lookup of a layer's folder, or of an entry below it, has given this owner.
+spec fn was_user_seen(id: Id) -> Bool {
+  (any file_details.metadata_of<io.Folder>(_) returned metadata { id == metadata.user })
+    or any file_trees.metadata_of(_) returned some(metadata) { id == metadata.user }
+}
+
+spec fn was_group_seen(id: Id) -> Bool {
+  (any file_details.metadata_of<io.Folder>(_) returned metadata { id == metadata.group })
+    or any file_trees.metadata_of(_) returned some(metadata) { id == metadata.group }
 }

@@ -12,7 +12,8 @@ import unix { Entry, FileInfo }
 // fails if this is too little.
 const room_for_a_batch = 96 << 10
 
-// Provide this around a walk. It changes how folders are listed.
+// Provide this around a walk. When the walk asks for a folder's whole listing, this reads it a
+// batch at a time and joins the batches. Lookups go to the system unchanged.
 pub data InBatches {}
 
 pub InBatches is FileInfo {
@@ -22,7 +23,8 @@ pub InBatches is FileInfo {
     next_batch(folder, start)
   }
 
-  // A walk doesn't call this, and passing it on would give the library the reach to write.
+  // A walk doesn't call this. The real one can open a folder in order to change it, so if it were
+  // passed on, the compiler could no longer check that the library only reads files.
   fn open_parent(self, _path: Path, _how: OpenMode) -> FileInfo.open_parent { :failed(:denied) }
 
   forward stat, stat_of, id_of, read_link_in, disk_space, get_attribute
