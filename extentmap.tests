@@ -1,19 +1,15 @@
 import file_details
 import system { FakeDisk }
+import ./helpers { described }
 
 const subordinate = HostRange { start: 100_000, count: 65_536 }
 const every_host_id = HostRange { start: 0, count: 0xffff_ffff }
 
 fn set_of(ids: [Id]) -> Set<Id> { Set.of(ids) }
 
-fn lines(map: IdMap) -> List<Text> {
-  map.extents.map(extent => "{extent.container_start} {extent.host_start} {extent.count}")
-}
-
 test "extents take consecutive host IDs, and merged gaps count as waste" {
   map = fit_ids(set_of([65534, 0, 1, 5, 1000, 1001]), subordinate, 3)
-  expect lines(map) == ["0 100000 6", "1000 100006 2", "65534 100008 1"]
-  expect map.wasted == 3
+  expect described(map) == "(0, 100000, 6) (1000, 100006, 2) (65534, 100008, 1) wastes 3"
 }
 
 test "no IDs give an empty map, even with no host IDs" {
@@ -36,13 +32,13 @@ expect "{HostRangeTooSmall { needed: 11, available: 10 }}"
 test "one extent can hold every ID" {
   ends = set_of([0, 0xffff_fffe])
   map = fit_ids(ends, every_host_id, 1)
-  expect lines(map) == ["0 0 4294967295"] and map.wasted == 0xffff_fffd
+  expect described(map) == "(0, 0, 4294967295) wastes 4294967293"
   expect fit_ids(ends, subordinate, 1) fails HostRangeTooSmall { needed: 0xffff_ffff, .. }
 }
 
 test "the highest host ID can be used" {
   map = fit_ids(set_of([3, 8]), HostRange { start: 0xffff_fffd, count: 2 }, 2)
-  expect lines(map) == ["3 4294967293 1", "8 4294967294 1"]
+  expect described(map) == "(3, 4294967293, 1) (8, 4294967294, 1) wastes 0"
 }
 
 test "layers are scanned and fitted" with Fs, Disk, FileInfo, FileControl = FakeDisk.new() {
@@ -52,7 +48,7 @@ test "layers are scanned and fitted" with Fs, Disk, FileInfo, FileControl = Fake
   file_details.chown("app/home", 1000, 1000)
 
   map = fit_layers(["base", "app"], subordinate, 3)
-  expect lines(map) == ["0 100000 5", "33 100005 1", "1000 100006 1"] and map.wasted == 3
+  expect described(map) == "(0, 100000, 5) (33, 100005, 1) (1000, 100006, 1) wastes 3"
   expect fit_layers(
     ["base", "app"],
     HostRange { start: 1, count: 1000 },

@@ -1,26 +1,7 @@
-import file_details
 import system { FakeDisk }
+import ./helpers { Triple, base_owners, described, in_the_way, make_layer, pinned_map, request_of }
 
 with Fs, Disk, FileInfo, FileControl = FakeDisk.new()
-
-type Triple = (u32, u32, u32)
-
-fn request_of(start: Id, count: u32, pins: [Triple], extra_ids: [Id] = []) -> MapRequest {
-  MapRequest {
-    host: HostRange { start, count },
-    extra_ids: Set.of(extra_ids),
-    pins: pins.map(pin => Pin { container_start: pin.0, host_start: pin.1, count: pin.2 }),
-  }
-}
-
-fn described(map: IdMap) -> Text {
-  entries = map.extents.map(entry => "({entry.container_start}, {entry.host_start}, {entry.count})")
-  "{entries.join(" ")} wastes {map.wasted}"
-}
-
-fn pinned_map(ids: [Id], request: MapRequest, limit: Limit) -> Text {
-  described(fit_pinned_ids(Set.of(ids), request, limit)) catch problem { "{problem}" }
-}
 
 test "no extent reaches across a pin, though that gap is the narrowest" {
   ids: List<Id> = [0, 999, 1001, 5000]
@@ -133,15 +114,6 @@ test "an extent that would share a host ID with a pin moves past it, and the res
     == "(0, 100002, 2) (5, 100004, 1) (9, 100001, 1) wastes 0"
 }
 
-fn in_the_way(needed: Int, available: Int, would_do: Int?) -> Text {
-  "pins are in the way: {needed} host IDs needed, {available} available but not in a row; "
-    + if would_do is some(count) {
-      "a range of {count} would do"
-    } else {
-      "no range from that start would do"
-    }
-}
-
 test "a range with enough free IDs isn't called too small, though its pins are in the way" {
   pins: List<Triple> = [(9, 100_001, 1)]
   expect pinned_map([0, 1, 2], request_of(100_000, 3, pins), 9)
@@ -211,14 +183,6 @@ test "a range that would do may reach the highest host ID, but not the reserved 
     == in_the_way(3, 3, none)
 }
 
-fn make_layer() {
-  io.make_folders("layer")
-  for at, (user, group) in [(33, 4), (101, 5), (0, 8), (0, 42)] {
-    io.save("layer/{at}", "")
-    file_details.chown("layer/{at}", user, group)
-  }
-}
-
 fn users_with(count: u32) -> MapRequest { request_of(100_000, count, [(0, 1000, 1)], [65_534]) }
 fn groups_with(count: u32) -> MapRequest { request_of(200_000, count, [(0, 100, 1)]) }
 
@@ -228,19 +192,15 @@ fn refusal(layer: Text, users: MapRequest, groups: MapRequest, limit: Limit) -> 
 }
 
 test "owners and groups each get a map, with its own pins, extra IDs and waste" {
-  make_layer()
+  make_layer("layer", base_owners)
   maps = fit_rootless(["layer"], users_with(65_536), groups_with(65_536), 3)
   expect described(maps.users) == "(0, 1000, 1) (33, 100000, 69) (65534, 100069, 1) wastes 67"
   expect described(maps.groups) == "(0, 100, 1) (4, 200000, 5) (42, 200005, 1) wastes 2"
 }
 
 test "both maps are carried over to an image that has gained a layer" {
-  make_layer()
-  io.make_folders("added")
-  for at, (user, group) in [(50, 6), (999, 999), (1005, 999)] {
-    io.save("added/{at}", "")
-    file_details.chown("added/{at}", user, group)
-  }
+  make_layer("layer", base_owners)
+  make_layer("added", [(50, 6), (999, 999), (1005, 999)])
 
   maps = fit_rootless(
     ["layer", "added"],
@@ -256,7 +216,7 @@ test "both maps are carried over to an image that has gained a layer" {
 }
 
 test "the two maps may use the same host IDs, whether in their ranges or their pins" {
-  make_layer()
+  make_layer("layer", base_owners)
   maps = fit_rootless(
     ["layer"],
     request_of(100, 99, [(0, 7, 1)]),
@@ -271,7 +231,7 @@ test "the two maps may use the same host IDs, whether in their ranges or their p
 }
 
 test "the user map's failure comes before the group map's, and a limit before a range" {
-  make_layer()
+  make_layer("layer", base_owners)
   expect refusal("layer", users_with(65_536), groups_with(5), 3)
     == "group map: too few host IDs: 6 needed, 5 available"
   expect refusal("layer", users_with(69), groups_with(5), 3)
@@ -289,12 +249,7 @@ test "the user map's failure comes before the group map's, and a limit before a 
 }
 
 test "after a scan, the map whose pins are in the way says what range would do" {
-  io.make_folders("layer")
-  for group in 10..=12 {
-    io.save("layer/{group}", "")
-    file_details.chown("layer/{group}", 0, group)
-  }
-
+  make_layer("layer", [(0, 10), (0, 11), (0, 12)])
   groups = request_of(200_000, 4, [(0, 200_001, 1)])
   expect refusal("layer", request_of(100_000, 65_536, []), groups, 2)
     == "group map: {in_the_way(3, 3, 5)}"
