@@ -47,3 +47,14 @@ pub fn make_layer(folder: Path, owners: [(Int, Int)]) {
     file_details.chown("{folder}/{at}", user, group)
   }
 }
+
+// Drawn values are kept small, so that IDs, pins and ranges often meet.
+pub type SmallId = u32 where it < 24
+pub type SmallCount = u32 where it < 4
+pub type SmallLimit = Int where 1 <= it <= 7
+pub data SmallPin { container_start: SmallId, host_start: SmallId, count: SmallCount }
+pub type FewPins = List<SmallPin> where it.size <= 4
+
+pub fn ids_from(start: u32, count: u32) -> List<Id> {
+  List.filled_by(Size(count), at => Id(start + at))
+}
