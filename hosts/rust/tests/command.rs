@@ -2,11 +2,14 @@
 
 mod common;
 
+use common::acl::let_group_read;
 use common::Layer;
-use std::ffi::{c_char, c_int, CString};
 use std::process::Command;
 
 const PROGRAM: &str = env!("CARGO_BIN_EXE_fit-map");
+
+/// The owner and the group of each file in a small image.
+const BASE_OWNERS: &[(u32, u32)] = &[(33, 4), (101, 5), (0, 8), (0, 42)];
 
 /// Returns the exit code, the standard output and the standard error.
 fn run(program: &str, args: &[&str]) -> (i32, String, String) {
@@ -63,10 +66,7 @@ fn scans_a_tree_that_is_deeper_than_it_may_have_files_open() {
 #[test]
 #[ignore = "needs root"]
 fn prints_the_user_map_or_the_group_map() {
-    let layer = Layer::new("rootless");
-    for (user, group) in [(33, 4), (101, 5), (0, 8), (0, 42)] {
-        layer.add_owned(group.to_string(), user, group);
-    }
+    let layer = Layer::with_owners("rootless", BASE_OWNERS);
     let users = "100000:65536,pin=0:1000:1,extra=65534";
     let groups = "200000:65536,pin=0:100:1";
 
@@ -88,38 +88,6 @@ fn prints_the_user_map_or_the_group_map() {
         fit_map(&["users", users, "200000:5,pin=0:100:1", "3", &layer.path()]),
         (1, "".into(), refusal.into())
     );
-}
-
-/// Gives the folder an ACL, as `setfacl -m g:GROUP:r` would.
-fn let_group_read(folder: &str, group: u32) {
-    extern "C" {
-        fn setxattr(
-            path: *const c_char,
-            name: *const c_char,
-            value: *const u8,
-            size: usize,
-            flags: c_int,
-        ) -> c_int;
-    }
-
-    // After the version come the owner, the owning group, the named group, the mask and the others.
-    let no_id = u32::MAX;
-    let mut acl = 2u32.to_le_bytes().to_vec();
-    for (tag, rights, id) in [
-        (1, 7, no_id),
-        (4, 5, no_id),
-        (8, 4, group),
-        (16, 5, no_id),
-        (32, 0, no_id),
-    ] {
-        acl.extend(u16::to_le_bytes(tag));
-        acl.extend(u16::to_le_bytes(rights));
-        acl.extend(id.to_le_bytes());
-    }
-
-    let (path, name) = (CString::new(folder).unwrap(), c"system.posix_acl_access");
-    let status = unsafe { setxattr(path.as_ptr(), name.as_ptr(), acl.as_ptr(), acl.len(), 0) };
-    assert_eq!(status, 0, "{}", std::io::Error::last_os_error());
 }
 
 #[test]
@@ -167,13 +135,8 @@ fn carried_over(range: &str, printed: &str) -> String {
 #[test]
 #[ignore = "needs root"]
 fn carries_both_maps_over_to_an_image_with_another_layer() {
-    let (base, added) = (Layer::new("old"), Layer::new("added"));
-    for (user, group) in [(33, 4), (101, 5), (0, 8), (0, 42)] {
-        base.add_owned(group.to_string(), user, group);
-    }
-    for (user, group) in [(50, 6), (999, 999), (1005, 999)] {
-        added.add_owned(user.to_string(), user, group);
-    }
+    let base = Layer::with_owners("old", BASE_OWNERS);
+    let added = Layer::with_owners("added", &[(50, 6), (999, 999), (1005, 999)]);
     let (base, added) = (base.path(), added.path());
 
     let users = "100000:65536,pin=0:1000:1,extra=65534";
@@ -232,10 +195,7 @@ fn says_when_no_range_would_get_past_the_pins() {
 #[test]
 #[ignore = "needs root"]
 fn says_after_a_scan_what_range_would_get_past_the_pins() {
-    let layer = Layer::new("in-the-way");
-    for group in 10..=12 {
-        layer.add_owned(group.to_string(), 0, group);
-    }
+    let layer = Layer::with_owners("in-the-way", &[(0, 10), (0, 11), (0, 12)]);
 
     let refusal = "fit-map: group map: pins are in the way: 3 host IDs needed, \
         3 available but not in a row; a range of 5 would do\n";

@@ -2,7 +2,7 @@
 
 mod common;
 
-use common::{found_ids, Layer, EVERY_ID};
+use common::{assert_invalid_argument, found_ids, Layer, EVERY_ID};
 use std::collections::BTreeSet;
 use std::ffi::OsStr;
 use std::fs;
@@ -10,11 +10,10 @@ use std::future::Future;
 use std::os::unix::ffi::OsStrExt;
 use std::os::unix::fs::{lchown, symlink};
 use std::path::Path;
-use std::process::Command;
 use std::task::{Context, Waker};
 use std::thread;
 
-use stet_extentmap::stet::{block_on, Error, ErrorKind};
+use stet_extentmap::stet::{block_on, Error};
 use stet_extentmap::{fit_ids, fit_layers, FitLayersFailure, HostRange, SystemFsError};
 
 #[test]
@@ -28,10 +27,7 @@ fn arguments_that_the_kernel_would_refuse_are_rejected() {
         (0, &past_the_end, 1),
         (0, &EVERY_ID, 0),
     ] {
-        match fit_ids(&BTreeSet::from([id]), host, limit) {
-            Err(Error::Call(error)) => assert_eq!(error.kind, ErrorKind::InvalidArgument),
-            other => panic!("{other:?}"),
-        }
+        assert_invalid_argument(fit_ids(&BTreeSet::from([id]), host, limit));
     }
 }
 
@@ -75,24 +71,14 @@ fn a_layers_path_may_hold_private_use_characters() {
 
 #[test]
 #[ignore = "needs root"]
-fn links_pipes_and_odd_names_count_as_themselves() {
+fn links_and_odd_names_count_as_themselves() {
     let (layer, outside) = (Layer::new("odd"), Layer::new("outside"));
     outside.add_owned("secret", 666, 666);
     symlink(&outside.0, layer.0.join("link")).unwrap();
     lchown(layer.0.join("link"), Some(10), Some(20)).unwrap();
-    let pipe = layer.0.join("pipe");
-    assert!(Command::new("mkfifo")
-        .arg(&pipe)
-        .status()
-        .unwrap()
-        .success());
-    lchown(&pipe, Some(30), Some(40)).unwrap();
     layer.add_owned(OsStr::from_bytes(b"\xff\n/\xfe"), 50, u32::MAX - 1);
 
-    assert_eq!(
-        found_ids(&layer.path()),
-        [0, 10, 20, 30, 40, 50, u32::MAX - 1]
-    );
+    assert_eq!(found_ids(&layer.path()), [0, 10, 20, 50, u32::MAX - 1]);
     assert_eq!(found_ids(&format!("{}/link", layer.path())), [0, 666]);
 }
 

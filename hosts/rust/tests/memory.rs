@@ -2,8 +2,7 @@
 
 mod common;
 
-use common::Layer;
-use std::collections::BTreeSet;
+use common::{request, Layer};
 use std::fs;
 use std::future::Future;
 use std::pin::pin;
@@ -11,12 +10,7 @@ use std::sync::{Mutex, MutexGuard};
 use std::task::{Context, Waker};
 
 use stet_extentmap::stet::{block_on, Error, ErrorKind, Limits};
-use stet_extentmap::{fit_layers, fit_rootless, HostRange, IdMap, MapRequest};
-
-const HOST: HostRange = HostRange {
-    start: 100_000,
-    count: 65_536,
-};
+use stet_extentmap::{fit_layers, fit_rootless, IdMap};
 
 const NO_LIMIT: u64 = u64::MAX;
 
@@ -60,13 +54,12 @@ fn ending<F>(result: Result<Vec<IdMap>, Error<F>>) -> Ending {
 
 fn scan(call: Call, layers: &[String], memory: u64) -> impl Future<Output = Ending> + '_ {
     Limits::new().memory(memory).over(async move {
-        let request = MapRequest {
-            host: HOST,
-            extra_ids: BTreeSet::new(),
-            pins: Vec::new(),
-        };
+        let request = request(100_000, 65_536);
         match call {
-            Call::Pooled => ending(fit_layers(layers, &HOST, 340).await.map(|map| vec![map])),
+            Call::Pooled => {
+                let map = fit_layers(layers, &request.host, 340).await;
+                ending(map.map(|map| vec![map]))
+            }
             Call::Rootless => {
                 let maps = fit_rootless(layers, &request, &request, 340).await;
                 ending(maps.map(|maps| vec![maps.users, maps.groups]))
@@ -90,10 +83,7 @@ fn maps_only_root(ending: &Ending) -> bool {
 #[ignore = "needs root"]
 fn a_small_layer_is_too_large_for_64_kib_and_fits_in_128() {
     let _turn = take_turn();
-    let layer = Layer::new("small");
-    for group in 10..=12 {
-        layer.add_owned(group.to_string(), 0, group);
-    }
+    let layer = Layer::with_owners("small", &[(0, 10), (0, 11), (0, 12)]);
 
     let layers = [layer.path()];
     let within = |memory| block_on(scan(Call::Pooled, &layers, memory));

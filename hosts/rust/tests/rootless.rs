@@ -1,20 +1,15 @@
 //! Calls the functions that take pins, for what the binding adds and for large inputs.
 
+mod common;
+
+use common::{assert_invalid_argument, request};
 use std::collections::BTreeSet;
 
-use stet_extentmap::stet::{block_on, Error, ErrorKind};
+use stet_extentmap::stet::{block_on, Error};
 use stet_extentmap::{
-    fit_pinned_ids, fit_rootless, BadPin, FitRootlessFailure, HostRange, LimitTooSmall, MapError,
-    MapKind, MapProblem, MapRequest, Pin, PinFault, PinsInTheWay, RootlessMaps,
+    fit_pinned_ids, fit_rootless, BadPin, FitRootlessFailure, LimitTooSmall, MapError, MapKind,
+    MapProblem, MapRequest, Pin, PinFault, PinsInTheWay, RootlessMaps,
 };
-
-fn request(start: u32, count: u32) -> MapRequest {
-    MapRequest {
-        host: HostRange { start, count },
-        extra_ids: BTreeSet::new(),
-        pins: Vec::new(),
-    }
-}
 
 fn pin(container_start: u32, host_start: u32) -> Pin {
     Pin {
@@ -41,15 +36,9 @@ fn bad_arguments_are_rejected_before_any_scan() {
 
     for (map, limit) in [(&reserved, 1), (&request(1, u32::MAX), 1), (&good, 0)] {
         for (users, groups) in [(map, &good), (&good, map)] {
-            match fit_missing_layer(users, groups, limit) {
-                Err(Error::Call(error)) => assert_eq!(error.kind, ErrorKind::InvalidArgument),
-                other => panic!("{other:?}"),
-            }
+            assert_invalid_argument(fit_missing_layer(users, groups, limit));
         }
-        match fit_pinned_ids(&BTreeSet::new(), map, limit) {
-            Err(Error::Call(error)) => assert_eq!(error.kind, ErrorKind::InvalidArgument),
-            other => panic!("{other:?}"),
-        }
+        assert_invalid_argument(fit_pinned_ids(&BTreeSet::new(), map, limit));
     }
 }
 

@@ -1,17 +1,38 @@
 // Each test file uses only some of these helpers.
 #![allow(dead_code)]
 
+pub mod acl;
+
+use std::collections::BTreeSet;
+use std::fmt::Debug;
 use std::fs;
 use std::os::unix::fs::{lchown, MetadataExt};
 use std::path::{Path, PathBuf};
 
-use stet_extentmap::stet::block_on;
-use stet_extentmap::{fit_layers, HostRange};
+use stet_extentmap::stet::{block_on, Error, ErrorKind};
+use stet_extentmap::{fit_layers, HostRange, MapRequest};
 
 pub const EVERY_ID: HostRange = HostRange {
     start: 0,
     count: u32::MAX,
 };
+
+/// A request with no extra IDs and no pins.
+pub fn request(start: u32, count: u32) -> MapRequest {
+    MapRequest {
+        host: HostRange { start, count },
+        extra_ids: BTreeSet::new(),
+        pins: Vec::new(),
+    }
+}
+
+#[track_caller]
+pub fn assert_invalid_argument<T: Debug, F: Debug>(result: Result<T, Error<F>>) {
+    match result {
+        Err(Error::Call(error)) => assert_eq!(error.kind, ErrorKind::InvalidArgument),
+        other => panic!("{other:?}"),
+    }
+}
 
 /// With this many extents no gap is merged, so the map holds just the IDs that were found.
 pub fn found_in_all(layers: &[String]) -> Vec<u32> {
@@ -40,6 +61,15 @@ impl Layer {
             lchown(&path, None, Some(0)).unwrap();
         }
         Layer(path)
+    }
+
+    /// Makes a layer with a file for each owner and group, which only root can do.
+    pub fn with_owners(name: &str, owners: &[(u32, u32)]) -> Layer {
+        let layer = Layer::new(name);
+        for (at, &(user, group)) in owners.iter().enumerate() {
+            layer.add_owned(at.to_string(), user, group);
+        }
+        layer
     }
 
     pub fn path(&self) -> String {
