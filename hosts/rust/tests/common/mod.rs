@@ -10,7 +10,7 @@ use std::os::unix::fs::{lchown, MetadataExt};
 use std::path::{Path, PathBuf};
 
 use stet_extentmap::stet::{block_on, Error, ErrorKind};
-use stet_extentmap::{fit_layers, HostRange, MapRequest};
+use stet_extentmap::{fit_layers, HostRange, MapRequest, Pin};
 
 pub const EVERY_ID: HostRange = HostRange {
     start: 0,
@@ -23,6 +23,15 @@ pub fn request(start: u32, count: u32) -> MapRequest {
         host: HostRange { start, count },
         extra_ids: BTreeSet::new(),
         pins: Vec::new(),
+    }
+}
+
+/// A pin of one ID.
+pub fn pin(container_start: u32, host_start: u32) -> Pin {
+    Pin {
+        container_start,
+        host_start,
+        count: 1,
     }
 }
 

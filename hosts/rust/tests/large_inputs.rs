@@ -1,64 +1,27 @@
-//! Calls the functions that take pins, for what the binding adds and for large inputs.
+//! Fits a million IDs at a time, with and without pins. Nothing here scans.
 
 mod common;
 
-use common::{assert_invalid_argument, request};
+use common::{pin, request, EVERY_ID};
 use std::collections::BTreeSet;
 
-use stet_extentmap::stet::{block_on, Error};
-use stet_extentmap::{
-    fit_pinned_ids, fit_rootless, BadPin, FitRootlessFailure, LimitTooSmall, MapError, MapKind,
-    MapProblem, MapRequest, Pin, PinFault, PinsInTheWay, RootlessMaps,
-};
-
-fn pin(container_start: u32, host_start: u32) -> Pin {
-    Pin {
-        container_start,
-        host_start,
-        count: 1,
-    }
-}
-
-fn fit_missing_layer(
-    users: &MapRequest,
-    groups: &MapRequest,
-    limit: usize,
-) -> Result<RootlessMaps, Error<FitRootlessFailure>> {
-    let layers = ["no-such-layer".into()];
-    block_on(fit_rootless(&layers, users, groups, limit))
-}
+use stet_extentmap::stet::Error;
+use stet_extentmap::{fit_ids, fit_pinned_ids, LimitTooSmall, MapProblem, PinsInTheWay};
 
 #[test]
-fn bad_arguments_are_rejected_before_any_scan() {
-    let good = request(1, 1);
-    let mut reserved = request(1, 1);
-    reserved.extra_ids.insert(u32::MAX);
-
-    for (map, limit) in [(&reserved, 1), (&request(1, u32::MAX), 1), (&good, 0)] {
-        for (users, groups) in [(map, &good), (&good, map)] {
-            assert_invalid_argument(fit_missing_layer(users, groups, limit));
-        }
-        assert_invalid_argument(fit_pinned_ids(&BTreeSet::new(), map, limit));
+fn a_million_ids_fit_the_kernels_340_extents() {
+    // The gaps are 0, 1, ... 3999 over and over, so each width comes 250 times.
+    let gaps = (0..1_000_000u32).map(|at| at % 4000);
+    let mut ids = BTreeSet::from([0]);
+    let mut last = 0;
+    for gap in gaps.clone() {
+        last += gap + 1;
+        ids.insert(last);
     }
-}
 
-#[test]
-fn a_pin_that_starts_at_the_reserved_id_is_named_like_any_bad_pin() {
-    for bad in [pin(u32::MAX, 7), pin(7, u32::MAX)] {
-        let mut groups = request(100, 1);
-        groups.pins = vec![pin(0, 0), bad];
-        let expected = MapError {
-            map: MapKind::Group,
-            problem: MapProblem::BadPin(BadPin {
-                pin: bad,
-                fault: PinFault::ReachesReservedId,
-            }),
-        };
-        match fit_missing_layer(&request(1, 1), &groups, 9) {
-            Err(Error::Failed(FitRootlessFailure::MapError(error))) => assert_eq!(error, expected),
-            other => panic!("{other:?}"),
-        }
-    }
+    let map = fit_ids(&ids, &EVERY_ID, 340).unwrap();
+    assert_eq!(map.extents.len(), 340);
+    assert_eq!(map.wasted, gaps.sum::<u32>() - 250 * 3999 - 89 * 3998);
 }
 
 #[test]

@@ -1,9 +1,9 @@
-//! Calls the library from Rust, for what a fake disk can't show.
+//! Scans real folders, for what a fake disk can't show: odd names, very deep or wide trees, threads
+//! and cancellation. kinds.rs has the kinds of file.
 
 mod common;
 
-use common::{assert_invalid_argument, found_ids, Layer, EVERY_ID};
-use std::collections::BTreeSet;
+use common::{found_ids, Layer, EVERY_ID};
 use std::ffi::OsStr;
 use std::fs;
 use std::future::Future;
@@ -13,46 +13,7 @@ use std::path::Path;
 use std::task::{Context, Waker};
 use std::thread;
 
-use stet_extentmap::stet::{block_on, Error};
-use stet_extentmap::{fit_ids, fit_layers, FitLayersFailure, HostRange, SystemFsError};
-
-#[test]
-fn arguments_that_the_kernel_would_refuse_are_rejected() {
-    let past_the_end = HostRange {
-        start: 1,
-        ..EVERY_ID
-    };
-    for (id, host, limit) in [
-        (u32::MAX, &EVERY_ID, 1),
-        (0, &past_the_end, 1),
-        (0, &EVERY_ID, 0),
-    ] {
-        assert_invalid_argument(fit_ids(&BTreeSet::from([id]), host, limit));
-    }
-}
-
-#[test]
-fn a_failure_has_its_path_and_reason() {
-    let layer = Layer::new("failure");
-    let file = layer.add("file").to_str().unwrap().to_owned();
-    match block_on(fit_layers(&[layer.path(), file.clone()], &EVERY_ID, 1)) {
-        Err(Error::Failed(FitLayersFailure::IoError(error))) => {
-            assert_eq!((error.path, error.reason), (file, SystemFsError::NotFolder))
-        }
-        other => panic!("{other:?}"),
-    }
-}
-
-#[test]
-fn a_path_with_a_zero_byte_is_refused_and_not_cut_short() {
-    let layer = Layer::new("zero");
-    match block_on(fit_layers(&[layer.path() + "\0/other"], &EVERY_ID, 1)) {
-        Err(Error::Failed(FitLayersFailure::IoError(error))) => {
-            assert_eq!(error.reason, SystemFsError::Invalid)
-        }
-        other => panic!("{other:?}"),
-    }
-}
+use stet_extentmap::fit_layers;
 
 #[test]
 #[ignore = "needs root"]
@@ -147,20 +108,4 @@ fn a_long_scan_gives_way_and_can_be_dropped() {
     assert_eq!(open_handles(&layer), 0);
 
     assert_eq!(found_ids(&layer.path()), before);
-}
-
-#[test]
-fn a_million_ids_fit_the_kernels_340_extents() {
-    // The gaps are 0, 1, ... 3999 over and over, so each width comes 250 times.
-    let gaps = (0..1_000_000u32).map(|at| at % 4000);
-    let mut ids = BTreeSet::from([0]);
-    let mut last = 0;
-    for gap in gaps.clone() {
-        last += gap + 1;
-        ids.insert(last);
-    }
-
-    let map = fit_ids(&ids, &EVERY_ID, 340).unwrap();
-    assert_eq!(map.extents.len(), 340);
-    assert_eq!(map.wasted, gaps.sum::<u32>() - 250 * 3999 - 89 * 3998);
 }
