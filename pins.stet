@@ -161,8 +161,6 @@ pub proof fn order_is_ignored(side: Side, pins: [Pin], same: [Pin]) {
   claim are_good(same)
   claim identical(spans_on(side, pins), spans_on(side, same))
 
-  prove are_good(same)
-
   same_spans_agree(side, spans_on(side, pins), spans_on(side, same), pins, same)
 }
 
@@ -172,5 +170,6 @@ proof fn same_spans_agree(side: Side, a: [Span], b: [Span], pins: [Pin], same: [
 
   prove every block: Span { a.has(block) == b.has(block) }
 
+  // Ascending lists with the same members are the same list.
   same_members_sorted(a, b, (low, high) => low.last < high.first)
 }

@@ -104,11 +104,9 @@ proof fn a_placed_cover_is_the_best_map(
       map.extents.count(extent => is_inside(id, extent)) == 1
     }
   } by {
-    prove if avoids_pins(id, id, request.pins) {
-      any extent in fitted { is_inside(id, extent) }
-    }
-
     prove any extent in map.extents { is_inside(id, extent) }
+
+    // The entries share nothing, so no other has it.
     inside_just_one(id, map.extents)
   }
 
