@@ -151,9 +151,10 @@ pub fn spans_on(side: Side, pins: [Pin]) -> List<Span> {
       == every pin in pins { pin.end(side) <= first or last < pin.start(side) }
   }
 
-  pins
-    .sorted_by(pin => pin.start(side))
-    .map(pin => Span { first: Id(pin.start(side)), last: Id(pin.end(side) - 1) })
+  // Sorting the pins first would be slower, since each comparison would have to choose the side.
+  var blocks = pins.map(pin => Span { first: Id(pin.start(side)), last: Id(pin.end(side) - 1) })
+  blocks.sort_by(block => block.first)
+  blocks
 }
 
 pub proof fn order_is_ignored(side: Side, pins: [Pin], same: [Pin]) {
