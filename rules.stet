@@ -3,6 +3,7 @@
 
 part of extentmap
 
+// The rule for a pooled map, which has no pins.
 spec fn is_best_map(map: IdMap, ids: Set<Id>, host: HostRange, limit: Int) -> Bool {
   (every id in ids { map.extents.count(extent => is_inside(id, extent)) == 1 })
     and are_sorted_and_apart(map.extents)
@@ -14,6 +15,7 @@ spec fn is_best_map(map: IdMap, ids: Set<Id>, host: HostRange, limit: Int) -> Bo
     and map.wasted == mapped_count(map.extents) - ids.size
 }
 
+// The rule for a map with pins. Its `fitted` extents are the entries that aren't pins.
 spec fn is_best_pinned_map(map: IdMap, ids: Set<Id>, request: MapRequest, limit: Int) -> Bool {
   fitted = fitted_in(map.extents, request.pins)
   pin_rules.are_good(request.pins)
